@@ -123,3 +123,74 @@ fn separate(take services: List<Service>, needed: Set<Text>) -> (List<Service>, 
 
   (others, matching)
 }
+
+// Groups the names into waves. Each is in the first wave that follows all of its dependents'.
+pub fn Order.waves(self) -> List<List<Text>> {
+  // Every service is in a wave, and there's no room for one to be there twice.
+  claim every service in @services {
+    any wave in result { wave.has(service.name) }
+  }
+
+  claim result.sum(wave => wave.size) == @services.size
+
+  claim every first in 0..result.size, second in 0..result.size {
+    every dependent in result[first], dependency in result[second] {
+      if depends_on(@services, dependent, dependency) { first < second }
+    }
+  }
+
+  numbers = @wave_numbers()
+  var waves = List<List<Text>>()
+  for at, service in @services {
+    invariant waves.sum(wave => wave.size) == at
+    invariant every i in 0..at {
+      numbers[i] < waves.size and waves[numbers[i]].has(@services[i].name)
+    }
+
+    invariant every number, wave in waves {
+      every name in wave {
+        any i in 0..at { @services[i].name == name and numbers[i] == number }
+      }
+    }
+
+    while waves.size <= numbers[at] { waves.push([]) }
+    waves[numbers[at]].push(service.name)
+  }
+
+  waves
+}
+
+// The wave of each service, counting from 0.
+fn Order.wave_numbers(self) -> List<Int> {
+  claim result.size == @services.size
+  claim every i, number in result { 0 <= number <= i }
+  claim every i, dependent in @services, j, dependency in @services {
+    if dependent.needs.has(dependency.name) { result[i] < result[j] }
+  }
+
+  var numbers = List<Int>()
+  var earliest = Map<Text, Int>()  // One more than the last wave that has a dependent of this name.
+  for at, service in @services {
+    invariant numbers.size == at and every i, number in numbers { 0 <= number <= i }
+    invariant every _, first in earliest { 0 <= first <= at }
+    invariant every i in 0..at, need in @services[i].needs {
+      numbers[i] < (earliest.get(need) else 0)
+    }
+
+    invariant every i in 0..at, j in 0..at {
+      if @services[i].needs.has(@services[j].name) { numbers[i] < numbers[j] }
+    }
+
+    number = earliest.get(service.name) else 0
+    numbers.push(number)
+    for need in service.needs { earliest[need] = max(earliest.get(need) else 0, number + 1) }
+  }
+
+  numbers
+}
+
+// The names that some service depends on, but that aren't registered. Each is listed once.
+pub fn Order.unknown_needs(self) -> List<Text> {
+  known = Set.of(@services.map(service => service.name))
+  Set.of(@services.flat_map(service => service.needs)).keys().filter(name => not known.has(name))
+}
