@@ -1,0 +1,93 @@
+import sim
+import ./report { Outcome }
+import ./tickets { issue }
+
+// Runs `hook` as a wave of one, and returns its entry and how long the wave took.
+fn run_alone(budget: Duration, hook: concurrent fn() -> Text?) -> (Entry, Duration) {
+  sim.set_max_delay(0ms)
+  scope(runner => {
+    var hooks = Map<Text, Hook>()
+    hooks["only"] = _ => hook()
+    started = Clock.monotonic()
+    entries = runner.run_wave(issue(1, ["only"], 0, budget), edit hooks)
+    expect entries.size == 1 and hooks.is_empty()
+    (entries[0], Clock.monotonic() - started)
+  })
+}
+
+fn work_for(time: Duration) -> Text? {
+  _ = tasks.sleep(time)
+  none
+}
+
+test "a wave ends as soon as its hook has finished" {
+  (entry, took) = run_alone(1s, () => work_for(999ms))
+  expect entry.outcome == :finished and entry.elapsed == 999ms and took == 999ms
+}
+
+test "a hook's failure is kept" {
+  (entry, _) = run_alone(1s, () => "the queue is gone")
+  expect entry.outcome == :failed("the queue is gone")
+}
+
+test "a hook that returns because its wait was interrupted hasn't finished" {
+  (entry, took) = run_alone(1s, () => work_for(1001ms))
+  expect entry.outcome == :abandoned(:overran) and entry.elapsed == 1s and took == 1s
+}
+
+test "a wave doesn't wait for a hook that ignores its deadline" {
+  (entry, took) = run_alone(1s, () => tasks.uncanceled(forever, () => work_for(1h)))
+  expect entry.outcome == :abandoned(:overran) and took == 1s
+}
+
+test "a wave doesn't wait for an abandoned hook's cleanup" {
+  (entry, took) = run_alone(1s, () => {
+    _ = work_for(1h)
+    as_cleanup(() => work_for(4s))
+  })
+
+  expect entry.outcome == :abandoned(:overran) and took == 1s
+}
+
+test "a hook that blocks until after its deadline has overrun" {
+  (entry, _) = run_alone(1s, () => {
+    sim.block_core(2s)
+    none
+  })
+
+  expect entry.outcome == :abandoned(:overran)
+}
+
+test "a panic ends only its hook, before or after a wait" {
+  sim.allow_panics(1)
+  waits_first = each(false, true)
+  (entry, _) = run_alone(1s, () => {
+    if waits_first { _ = work_for(10ms) }
+    panic("a bug in a hook")
+  })
+
+  expect entry.outcome == :abandoned(:crashed)
+}
+
+test "a hook with no budget isn't started" {
+  (entry, took) = run_alone(999us, () => panic("it was started"))
+  expect entry.outcome == :abandoned(:no_time) and took == 0s
+}
+
+test "a wave's hooks run side by side, and each has its own outcome" {
+  sim.set_max_delay(0ms)
+  scope(runner => {
+    var hooks = Map<Text, Hook>()
+    hooks["stuck"] = _ => work_for(1h)
+    hooks["slow"] = _ => work_for(900ms)
+    hooks["quick"] = _ => work_for(200ms)
+    started = Clock.monotonic()
+    entries = runner.run_wave(issue(1, hooks.keys(), 0, 3s), edit hooks)
+    expect Clock.monotonic() - started == 1s
+    expect entries.map(entry => (entry.name, entry.elapsed, entry.outcome)) == [
+      ("stuck", 1s, Outcome.abandoned(:overran)),
+      ("slow", 900ms, :finished),
+      ("quick", 200ms, :finished),
+    ]
+  })
+}
