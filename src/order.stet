@@ -18,7 +18,7 @@ Refusal is Shown {
 }
 
 // Each service comes before all that it depends on. No cycle can be listed in that way.
-pub type Order { pub readonly services: List<Service> = [] }
+pub type Order { pub readonly services: List<Service> }
   claim is_ordered(@services)
 
 // Names are distinct, and no service depends on itself or on an earlier one.
@@ -43,7 +43,9 @@ spec fn is_cycle(path: [Text], added: Service, services: [Service]) -> Bool {
     and every i in 2..path.size { depends_on(services, path[i - 1], path[i]) }
 }
 
-pub fn Order.has(self, name: Str) -> Bool { @services.any(service => service.name == name) }
+pub fn Order.new() -> Order { Order { services: [] } }
+
+fn Order.has(self, name: Str) -> Bool { @services.any(service => service.name == name) }
 
 // Adds a service. It takes a few passes over those that are already there.
 pub fn Order.add(edit self, take added: Service) fails Refusal {

@@ -3,7 +3,7 @@ fn Order.declare(edit self, name: Str, needs: [Text] = []) { @add(Service { name
 fn Order.names(self) -> List<Text> { @services.map(service => service.name) }
 
 test "a service comes before its dependencies, whichever was registered first" {
-  var order = Order {}
+  var order = Order.new()
   order.declare("jobs", ["database"])
   order.declare("database")
   order.declare("web", ["jobs"])
@@ -11,19 +11,19 @@ test "a service comes before its dependencies, whichever was registered first" {
 }
 
 test "a name can't be registered twice" {
-  var order = Order {}
+  var order = Order.new()
   order.declare("web")
   expect order.declare("web", ["jobs"]) fails :duplicate("web")
   expect order.services == [Service { name: "web", needs: [] }]
 }
 
 test "a service can't depend on itself" {
-  var order = Order {}
+  var order = Order.new()
   expect order.declare("web", ["jobs", "web"]) fails :cycle(["web", "web"])
 }
 
 test "the service that would close a cycle is refused, and can try again" {
-  var order = Order {}
+  var order = Order.new()
   order.declare("metrics", ["database"])
   order.declare("web", ["cache", "jobs"])
   order.declare("cache")
@@ -33,7 +33,7 @@ test "the service that would close a cycle is refused, and can try again" {
 }
 
 test "two routes to one dependency aren't a cycle" {
-  var order = Order {}
+  var order = Order.new()
   order.declare("database")
   order.declare("jobs", ["database"])
   order.declare("cache", ["database", "database"])
@@ -43,10 +43,10 @@ test "two routes to one dependency aren't a cycle" {
 expect "{Refusal.cycle(["a", "b", "a"])}" == "dependency cycle: a -> b -> a"
 expect "{Refusal.duplicate("web")}" == "web is already registered"
 
-test "no services make no waves" { expect Order {}.waves().is_empty() }
+test "no services make no waves" { expect Order.new().waves().is_empty() }
 
 test "a service waits for its longest chain of dependents, and no longer" {
-  var order = Order {}
+  var order = Order.new()
   order.declare("database")
   order.declare("cache")
   order.declare("jobs", ["database"])
@@ -57,7 +57,7 @@ test "a service waits for its longest chain of dependents, and no longer" {
 }
 
 test "a dependency that isn't registered holds nothing up" {
-  var order = Order {}
+  var order = Order.new()
   order.declare("web", ["databse", "jobs"])
   order.declare("jobs", ["databse"])
   expect order.waves() == [["web"], ["jobs"]]
@@ -82,7 +82,7 @@ fn model_waves(services: [Declared]) -> List<List<Text>>? {
 }
 
 test "refusals and waves agree with a plain model" (attempts: List<Declared>) {
-  var order = Order {}, accepted = List<Declared>()
+  var order = Order.new(), accepted = List<Declared>()
   for attempt in attempts {
     name = attempt.name.name
     needs = attempt.needs.map(need => Text(need.name))

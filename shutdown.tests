@@ -1,0 +1,146 @@
+import sim
+
+// Records when each hook starts, and the budget that it's given.
+shared port Journal = Starts { note, all }
+
+data Start { name: Text, at: MonotonicTime, budget: Duration }
+type Starts { starts: List<Start> = [] }
+
+fn Starts.note(edit self, start: Start) { @starts.push(start) }
+fn Starts.all(self) -> List<Start> { @starts }
+
+with Journal = Starts {}
+
+fn work(name: Str, budget: Duration, time: Duration) {
+  Journal.note(Start { name, at: Clock.monotonic(), budget })
+  _ = tasks.sleep(time)
+}
+
+// Each start so far, with its time after `since` and its budget.
+fn starts(since: MonotonicTime) -> List<(Text, Duration, Duration)> {
+  Journal.all().map(start => (start.name, start.at - since, start.budget))
+}
+
+fn outcomes(drained: Report) -> List<Outcome> { drained.entries.map(entry => entry.outcome) }
+
+fn register_three(edit hooks: Sequencer, web_time: Duration) {
+  sim.set_max_delay(0ms)
+  hooks.register("jobs", ["database"], budget => work("jobs", budget, 4s))
+  hooks.register("database", [], budget => work("database", budget, 1s))
+  hooks.register("web", ["jobs", "database"], budget => work("web", budget, web_time))
+}
+
+test "the listener drains first and the database last, and unused time is passed on" {
+  scope((edit hooks) => {
+    register_three(edit hooks, 2s)
+    began = Clock.monotonic()
+    expect hooks.drain(30s).is_clean()
+    expect starts(began) == [("web", 0s, 10s), ("jobs", 2s, 14s), ("database", 6s, 24s)]
+  })
+}
+
+test "a stuck hook is abandoned and reported, and the rest still drain" {
+  scope((edit hooks) => {
+    register_three(edit hooks, 1h)
+    began = Clock.monotonic()
+    expect "{hooks.drain(30s)}".lines() == [
+      "wave 1: web (10000 of 10000 ms) abandoned: it overran its budget",
+      "wave 2: jobs (4000 of 10000 ms) finished",
+      "wave 3: database (1000 of 16000 ms) finished",
+    ]
+
+    expect starts(began) == [("web", 0s, 10s), ("jobs", 10s, 10s), ("database", 14s, 16s)]
+  })
+}
+
+data QueueGone { jobs: Int }
+
+QueueGone is Shown {
+  fn text(self) -> Text { "{@jobs} jobs were lost" }
+}
+
+test "a hook that fails or panics is reported, and the rest still drain" {
+  sim.allow_panics(1)
+  scope((edit hooks) => {
+    hooks.register("web", ["jobs"], _ => panic("a bug in a hook"))
+    hooks.register("jobs", ["database"], _ => fail QueueGone { jobs: 3 })
+    hooks.register("database", [], _ => {})
+    expect outcomes(hooks.drain(30s))
+      == [:abandoned(:crashed), :failed("3 jobs were lost"), :finished]
+  })
+}
+
+test "a refused hook never runs, and doesn't replace the one that has its name" {
+  scope((edit hooks) => {
+    hooks.register("web", ["jobs"], budget => work("web", budget, 0s))
+    expect hooks.register("web", [], _ => panic("a duplicate")) fails Refusal.duplicate("web")
+    expect hooks.register("jobs", ["web"], _ => panic("a cycle")) fails Refusal.cycle([
+      "jobs", "web", "jobs",
+    ])
+    expect outcomes(hooks.drain(1s)) == [:finished]
+    expect Journal.all().map(start => start.name) == ["web"]
+  })
+}
+
+test "a second drain runs nothing, and nothing can be registered for it" {
+  scope((edit hooks) => {
+    register_three(edit hooks, each(2s, 1h))
+    first = hooks.drain(30s)
+    expect hooks.register("late", [], _ => panic("too late")) fails AlreadyDrained {}
+    expect hooks.drain(30s) == first
+  })
+
+  expect Journal.all().size == 3
+}
+
+test "a misspelled dependency can be found at startup, and is reported" {
+  scope((edit hooks) => {
+    hooks.register("web", ["databse"], _ => {})
+    hooks.register("database", [], _ => {})
+    expect hooks.unknown_dependencies() == ["databse"]
+    drained = hooks.drain(1s)
+    expect outcomes(drained) == [:finished, :finished]
+    expect drained.unknown_dependencies == ["databse"] and not drained.is_clean()
+  })
+}
+
+test "with no hooks, the report is empty and clean" {
+  drained = scope((edit hooks) => hooks.drain(1s))
+  expect drained.entries.is_empty() and drained.is_clean()
+}
+
+test "with no grace left, no hook starts" {
+  scope((edit hooks) => {
+    register_three(edit hooks, 2s)
+    drained = hooks.drain(each(999us, 0s, -1s, -forever))
+    expect outcomes(drained) == List.filled(3, Outcome.abandoned(:no_time))
+  })
+
+  expect Journal.all().is_empty()
+}
+
+test "the grace can be forever" {
+  scope((edit hooks) => {
+    register_three(edit hooks, 1h)
+    expect hooks.drain(forever).is_clean()
+  })
+}
+
+test "the caller's deadline shortens the grace" {
+  scope((edit hooks) => {
+    register_three(edit hooks, 1h)
+    began = Clock.monotonic()
+    _ = tasks.limit_waits(15s, () => hooks.drain(30s))
+    expect starts(began) == [("web", 0s, 5s), ("jobs", 5s, 5s), ("database", 9s, 6s)]
+  })
+}
+
+test "a cancel abandons the running hook, and starts no others" {
+  scope((edit hooks) => {
+    register_three(edit hooks, 2s)
+    began = Clock.monotonic()
+    drained = tasks.cancel_when(() => hooks.drain(30s), () => { _ = tasks.sleep(3s) })
+    expect outcomes(drained) == [:finished, :abandoned(:canceled), :abandoned(:canceled)]
+    expect Journal.all().size == 2 and Clock.monotonic() - began == 3s
+  })
+}
