@@ -35,7 +35,7 @@ pub fn scope<R: Owned, E>(f: scope fn(Runner) -> R fails E) -> R fails E {
   }
 }
 
-type Running { ticket: Ticket, run: runs.Run, started: MonotonicTime }
+type Started { run: runs.Run, at: MonotonicTime }
 
 // Runs each ticket's hook, and returns once they've all ended or been abandoned. A hook is removed
 // from `hooks` when its turn comes, so it can't have another.
@@ -44,48 +44,58 @@ pub fn Runner.run_wave(
   take tickets: List<Ticket>,
   edit hooks: Map<Text, Hook>,
 ) -> List<Entry> {
-  var entries = List<Entry>(), wave = List<Running>()
+  var entries = List<Entry>(), running = List<(Ticket, Started)>()
   for ticket in take tickets {
     hook = hooks.swap_remove(ticket.name) else panic("a hook gets only one ticket")
     if ticket.budget == 0s {
       entries.push(ticket.abandon(0s, :no_time))
     } else if tasks.is_canceled() {
       entries.push(ticket.abandon(0s, :canceled))
+    } else if @start(ticket.name, hook, ticket.budget) is some(started) {
+      running.push((ticket, started))
     } else {
-      wave.push(@start(ticket, hook))
+      entries.push(ticket.abandon(0s, :crashed))
     }
   }
 
   // The budgets are equal, so the deadlines come in this order.
-  for running in take wave { entries.push(@settle(running)) }
+  for (ticket, started) in take running { entries.push(@settle(ticket, started)) }
   entries
 }
 
-fn Runner.start(self, take ticket: Ticket, hook: Hook) -> Running {
-  started = Clock.monotonic()
-  name = ticket.name
-  budget = ticket.budget
-  run = runs.start(() => @post(name, attempt(hook, budget, started)))
-  Running { ticket, run, started }
+// Returns none if the run was killed before its first wait. `attempt` contains the hook's own
+// panics, but the process's memory limit can still stop the code around it.
+fn Runner.start(self, name: Str, hook: Hook, budget: Duration) -> Started? {
+  at = Clock.monotonic()
+  run = runs.try_start(() => @post(name, attempt(hook, budget, at))) catch _ { return none }
+  Started { run, at }
 }
 
 // Waits for a hook until its budget is spent, and then ends its ticket one way or the other.
-fn Runner.settle(self, take running: Running) -> Entry {
-  Running { ticket, run, started } = take running
-
+fn Runner.settle(self, take ticket: Ticket, started: Started) -> Entry {
   // However this wait ends, it's the mailbox that says whether the hook has.
-  tasks.limit_waits(ticket.budget - (Clock.monotonic() - started), () => run.wait()) catch _ {}
-  Ended { ending, elapsed } = @collect(ticket.name) else {
-    waited = Clock.monotonic() - started
-    was_canceled = waited < ticket.budget and tasks.is_canceled()
-    run.stop()
-    return ticket.abandon(waited, if was_canceled { :canceled } else { :overran })
+  time_left = ticket.budget - (Clock.monotonic() - started.at)
+  tasks.limit_waits(time_left, () => started.run.wait()) catch _ {}
+  ended = @collect(ticket.name) else give_up(started, ticket.budget)
+  match ended.ending {
+    :returned(failure) => ticket.finish(ended.elapsed, failure)
+    :stopped(reason) => ticket.abandon(ended.elapsed, reason)
+  }
+}
+
+// Stops a run that has left no result, and says why there's none.
+fn give_up(started: Started, budget: Duration) -> Ended {
+  elapsed = Clock.monotonic() - started.at
+  reason: Reason = if not started.run.is_running() {
+    :crashed
+  } else if elapsed < budget and tasks.is_canceled() {
+    :canceled
+  } else {
+    :overran
   }
 
-  match ending {
-    :returned(failure) => ticket.finish(elapsed, failure)
-    :stopped(reason) => ticket.abandon(elapsed, reason)
-  }
+  started.run.stop()
+  Ended { ending: :stopped(reason), elapsed }
 }
 
 // Calls a hook under its deadline, where a panic or an endless loop ends that hook alone.
@@ -97,10 +107,11 @@ fn attempt(hook: Hook, budget: Duration, started: MonotonicTime) -> Ended {
     }
   })
 
-  // A hook whose wait was interrupted may return normally, with its work half done.
+  // A hook whose wait was interrupted may return normally, with its work half done. One that ends
+  // just at its deadline has overrun too, so that it doesn't matter which task wakes first.
   elapsed = Clock.monotonic() - started
   match result {
-    :whole(ending) if elapsed <= budget => Ended { ending, elapsed }
+    :whole(ending) if elapsed < budget => Ended { ending, elapsed }
     else => Ended { ending: :stopped(:overran), elapsed }
   }
 }

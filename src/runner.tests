@@ -91,3 +91,17 @@ test "a wave's hooks run side by side, and each has its own outcome" {
     ]
   })
 }
+
+test "a hook that needs every microsecond of its budget has overrun" {
+  (entry, _) = simulate(only: [], () => run_alone(1s, () => work_for(1s)))
+  expect entry.outcome == :abandoned(:overran)
+}
+
+test "a run that's killed outside its hook is reported as a crash, before or after a wait" {
+  time = each(0s, 10ms)
+  (entry, took) = simulate(replay: "task_panic(Results.post, 1)", () => {
+    run_alone(1s, () => if time == 0s { none } else { work_for(time) })
+  })
+
+  expect entry.outcome == :abandoned(:crashed) and took == time
+}

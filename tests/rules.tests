@@ -1,0 +1,171 @@
+// Checks the rules in NOTES.md on generated programs, by what their hooks see.
+
+import shutdown { Report, Sequencer }
+import sim
+import tasks
+
+type Name = a | b | c | d | e | f
+type Behavior = returns | gives_up | panics | ignores_deadline | cleans_up_slowly
+type Needs = List<Name> where it.size <= 3
+
+// A hook works for `tenths` tenths of a second, and then does what its behavior says.
+data Service { name: Name, needs: Needs, tenths: u8, behavior: Behavior }
+type Services = List<Service> where it.size <= 10
+
+data Start { name: Name, at: MonotonicTime, budget: Duration }
+
+// `ends` has when a hook had done all its work, and `exits` when it was gone, in whatever way.
+type Events {
+  starts: List<Start> = [],
+  ends: Map<Name, MonotonicTime> = Map(),
+  exits: Map<Name, MonotonicTime> = Map(),
+}
+
+fn Events.start(edit self, start: Start) { @starts.push(start) }
+fn Events.end(edit self, name: Name, at: MonotonicTime) { @ends[name] = at }
+fn Events.exit(edit self, name: Name, at: MonotonicTime) { @exits[name] = at }
+fn Events.all(self) -> Events { self }
+
+shared port Journal = Events { start, end, exit, all }
+
+with Journal = Events {}
+
+data GaveUp {}
+
+// A cleanup runs even when the simulation kills the hook.
+unique type Presence { name: Name } cleanup note_exit(name)
+
+fn note_exit(name: Name) { Journal.exit(name, Clock.monotonic()) }
+
+fn act(service: Service, budget: Duration) {
+  _presence = Presence { name: service.name }
+  Journal.start(Start { name: service.name, at: Clock.monotonic(), budget })
+  time = 100ms * Int(service.tenths)
+  woken = if service.behavior is :ignores_deadline {
+    tasks.uncanceled(forever, () => tasks.sleep(time))
+  } else {
+    tasks.sleep(time)
+  }
+
+  if woken is not :woke {
+    if service.behavior is :cleans_up_slowly { _ = as_cleanup(() => tasks.sleep(4s)) }
+    return
+  }
+
+  Journal.end(service.name, Clock.monotonic())
+  if service.behavior is :gives_up { fail GaveUp {} }
+  if service.behavior is :panics { panic("a bug in a hook") }
+}
+
+// Returns the services that weren't refused.
+fn register_all(edit hooks: Sequencer, services: [Service]) -> List<Service> {
+  var accepted = List<Service>()
+  for service in services {
+    needs = service.needs.map(need => Text(need.name))
+    hooks.register(service.name.name, needs, budget => act(service, budget)) catch _ { continue }
+    accepted.push(service)
+  }
+
+  accepted
+}
+
+data Drain { accepted: List<Service>, began: MonotonicTime, took: Duration, report: Report }
+
+fn drain(services: [Service], grace: Duration) -> Drain {
+  shutdown.scope((edit hooks) => {
+    accepted = register_all(edit hooks, services)
+    began = Clock.monotonic()
+    report = hooks.drain(grace)
+    Drain { accepted, began, took: Clock.monotonic() - began, report }
+  })
+}
+
+// These hold however the tasks are scheduled.
+fn expect_rules(drained: Drain, grace: Duration) {
+  Drain { accepted, began, report, .. } = drained
+  Events { starts, ends, exits } = Journal.all()
+  expect report.entries.size == accepted.size
+  for service in accepted {
+    outcome = report.outcome(service.name.name) else panic("a hook wasn't reported")
+    expect starts.count(start => start.name == service.name) <= 1
+    if outcome is :finished | :failed(_) { expect ends.has(service.name) }
+
+    // Its dependencies wait until it has gone, or else for all of its budget.
+    position = starts.find_where(start => start.name == service.name) else continue
+    start = starts[position]
+    over = min(exits.get(service.name) else MonotonicTime.distant_future(), start.at + start.budget)
+    for later_position, later in starts {
+      if service.needs.has(later.name) { expect later_position > position and later.at >= over }
+    }
+  }
+
+  // A wave can't have begun until the work that was done in time before it.
+  var wave_began = began
+  for wave in report.entries.chunks_by(entry => entry.wave) {
+    expect wave.sum(entry => entry.budget.ms()) <= max((began + grace - wave_began).ms(), 0)
+    for entry in wave {
+      if entry.outcome is :finished and Name.from_name(entry.name) is some(name) {
+        wave_began = max(wave_began, ends.get(name) else panic("it finished"))
+      }
+    }
+  }
+}
+
+// The model, from the words of SPEC.md. Returns the report's entries by name, and the time taken.
+fn model(services: [Service], grace: Duration) -> (List<shutdown.Entry>, Duration) {
+  var left = copy services, entries = List<shutdown.Entry>(), now = 0s, wave = 0
+  while not left.is_empty() {
+    wave += 1
+    ready = left.filter(service => not left.any(other => other.needs.has(service.name)))
+    budget = 1ms * ((grace - now).ms() / left.size)
+    var longest = 0s
+    for service in ready {
+      time = 100ms * Int(service.tenths)
+      outcome: shutdown.Outcome = match service.behavior {
+        _ if budget == 0s => :abandoned(:no_time)
+        _ if time >= budget => :abandoned(:overran)
+        :gives_up => :failed("GaveUp")
+        :panics => :abandoned(:crashed)
+        :returns | :ignores_deadline | :cleans_up_slowly => :finished
+      }
+
+      elapsed = min(time, budget)
+      entries.push(shutdown.Entry { name: service.name.name, wave, budget, elapsed, outcome })
+      longest = max(longest, elapsed)
+    }
+
+    now += longest
+    left.retain(service => not ready.has(service))
+  }
+
+  (entries.sorted_by(entry => entry.name), now)
+}
+
+test "a drain keeps the rules, and agrees with a plain model" (services: Services, grace_ms: u16) {
+  sim.set_max_delay(0ms)
+  sim.allow_panics(services.size)
+  grace = 1ms * Int(grace_ms)
+  drained = drain(services, grace)
+  expect_rules(drained, grace)
+  expect drained.took <= grace
+
+  (entries, took) = model(drained.accepted, grace)
+  expect drained.report.entries.sorted_by(entry => entry.name) == entries
+  expect drained.took == took
+}
+
+test "the rules hold whatever the order of tasks, and whichever hooks are stopped" {
+  sim.allow_panics(6)
+  services = [
+    Service { name: :a, needs: [:c, :d], tenths: 3, behavior: :returns },
+    Service { name: :b, needs: [:c], tenths: 200, behavior: :ignores_deadline },
+    Service { name: :c, needs: [:e], tenths: 200, behavior: :cleans_up_slowly },
+    Service { name: :d, needs: [:e], tenths: 0, behavior: :panics },
+    Service { name: :e, needs: [:f], tenths: 5, behavior: :gives_up },
+    Service { name: :f, needs: [], tenths: 5, behavior: :returns },
+  ]
+
+  drained = simulate(() => drain(services, 12s))
+  expect drained.accepted == services
+  expect_rules(drained, 12s)
+}
