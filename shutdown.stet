@@ -4,7 +4,7 @@
 //       hooks.register("web", ["database"], _ => Web.finish_requests())
 //       hooks.register("database", [], _ => Database.close())
 //       _ = Signal.wait_for_term()
-//       Log.line("{hooks.drain(25s)}")
+//       Console.print("{hooks.drain(25s)}")
 //     })
 
 pub module

@@ -1,0 +1,26 @@
+#!/bin/sh
+# Sends the demo a real SIGTERM, and checks the order in which it drains.
+set -e
+work=$(mktemp -d)
+trap 'rm -rf "$work"' EXIT
+stet build demo/main.stet -o "$work/demo"
+
+: > "$work/out"
+timeout -s KILL 60 "$work/demo" > "$work/out" &
+pid=$!
+until grep -q Serving "$work/out"; do kill -0 $pid; sleep 0.1; done
+kill -TERM $pid
+status=0
+wait $pid || status=$?
+
+sed -E 's/ \([0-9]+ of [0-9]+ ms\)//; s/up to [0-9.]+m?s/up to TIME/' "$work/out" > "$work/actual"
+diff - "$work/actual" <<'END'
+Serving. Press Ctrl-C to stop.
+web: the last request is answered
+jobs: waiting up to TIME for a stuck job
+database: closed
+wave 1: web finished
+wave 2: jobs abandoned: it overran its budget
+wave 3: database finished
+END
+test $status = 1
