@@ -117,7 +117,8 @@ fn attempt(hook: Hook, budget: Duration, started: MonotonicTime) -> Ended {
 }
 
 table reason_for(stop: tasks.StopReason) -> Reason {
-  :panic or :memory      => :crashed
-  :cpu                   => :overran
-  :canceled or :shutdown => :canceled
+  :panic or :memory => :crashed
+  :cpu              => :overran
+  :shutdown         => :preempted
+  :canceled         => :canceled
 }

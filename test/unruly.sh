@@ -1,0 +1,34 @@
+#!/bin/sh
+# Checks on the real runtime that hooks which never yield don't stop the rest from draining.
+set -e
+work=$(mktemp -d)
+trap 'rm -rf "$work"' EXIT
+stet build tests/unruly.stet -o "$work/unruly"
+
+# Runs the program in the mode $1, sends it SIGTERM, and compares its output with standard input.
+check() {
+  : > "$work/out"
+  timeout -s KILL 60 "$work/unruly" "$1" > "$work/out" &
+  pid=$!
+  until grep -q ready "$work/out"; do kill -0 $pid; sleep 0.1; done
+  kill -TERM $pid
+  wait $pid
+  diff - "$work/out"
+}
+
+check until_signal <<'END'
+ready
+spins abandoned: it overran its budget
+beside finished
+deaf abandoned: it overran its budget
+panics abandoned: it panicked or ran out of memory
+last finished
+in time
+END
+
+check wait_for_term <<'END'
+ready
+spins abandoned: the runtime stopped it after SIGTERM
+last finished
+in time
+END

@@ -1,0 +1,51 @@
+// Hooks that never yield, which only the real runtime can stop. test/unruly.sh runs this.
+
+import net { Signal }
+import shutdown { Sequencer }
+import sockets
+import tasks
+
+fn spin() {
+  while Clock.monotonic() < MonotonicTime.distant_future() {}
+}
+
+fn ignore_deadline() {
+  while Clock.monotonic() < MonotonicTime.distant_future() { _ = tasks.sleep(1h) }
+}
+
+fn drain_and_print(edit hooks: Sequencer, grace: Duration) {
+  began = Clock.monotonic()
+  report = hooks.drain(grace)
+  for entry in report.entries { Console.print("{entry.name} {entry.outcome}") }
+  Console.print(if Clock.monotonic() - began < grace { "in time" } else { "late" })
+}
+
+fn inside_until_signal(edit hooks: Sequencer) {
+  hooks.register("spins", ["deaf"], _ => spin())
+  hooks.register("beside", ["deaf"], _ => { _ = tasks.sleep(10ms) })
+  hooks.register("deaf", ["panics"], _ => ignore_deadline())
+  hooks.register("panics", ["last"], _ => panic("a bug in a hook"))
+  hooks.register("last", [], _ => { _ = tasks.sleep(10ms) })
+  _ = sockets.until_signal([:term], 30s, () => {
+    Console.print("ready")
+    _ = tasks.sleep(forever)
+    tasks.uncanceled(forever, () => drain_and_print(edit hooks, 4s))
+  })
+}
+
+// Once this port has seen SIGTERM, the runtime stops work that computes for a second.
+fn after_wait_for_term(edit hooks: Sequencer) {
+  hooks.register("spins", ["last"], _ => spin())
+  hooks.register("last", [], _ => { _ = tasks.sleep(10ms) })
+  Console.print("ready")
+  _ = Signal.wait_for_term()
+  drain_and_print(edit hooks, 40s)
+}
+
+fn main() {
+  match Env.args() {
+    ["until_signal"] => shutdown.scope(inside_until_signal)
+    ["wait_for_term"] => shutdown.scope(after_wait_for_term)
+    else => panic("test/unruly.sh passes one of those")
+  }
+}
