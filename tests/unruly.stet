@@ -9,8 +9,9 @@ fn spin() {
   while Clock.monotonic() < MonotonicTime.distant_future() {}
 }
 
+// Tries its wait again each time that the deadline interrupts it.
 fn ignore_deadline() {
-  while Clock.monotonic() < MonotonicTime.distant_future() { _ = tasks.sleep(1h) }
+  while tasks.sleep(1h) is not :woke {}
 }
 
 fn drain_and_print(edit hooks: Sequencer, grace: Duration) {
