@@ -18,3 +18,17 @@
 4. A dependency cycle is refused when it's registered, and nothing else is refused as one.
 5. My hook runs at most once.
 6. The report says what happened to every hook, and never calls an interrupted one finished.
+
+## Other rules
+- A hook is in the earliest wave that follows all its dependents'. Waves count from 1, and the order
+  within one isn't promised.
+- The next wave starts as soon as every hook of this one has ended or been abandoned.
+- The grace is counted from the call of `drain`, and ends at the caller's deadline if that's sooner.
+  A negative grace counts as none.
+- A hook's budget is timed from its own start. One that ends at or after its deadline has overrun,
+  even if it did all its work, and so has one that returns or fails because the deadline cut it short.
+- A hook that fails within its budget has ended, and its dependencies go on to drain. One that
+  panics is abandoned as `:crashed`.
+- If the drain is canceled, the running hooks are abandoned, and no others start.
+- If `scope` ends without a call of `drain`, as when a failure passes through it, no hook runs.
+- Any text can be a name, and names are compared exactly. Listing a dependency twice does no harm.
