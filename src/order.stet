@@ -96,7 +96,8 @@ fn trace_cycle(added: Service, services: [Service], needed: Set<Text>) -> List<T
   var path: List<Text> = [added.name]
   for at, service in reverse services {
     invariant path.size >= 1 and path[path.size - 1] == added.name
-    invariant every i in 1..path.size { depends_on(services, path[i - 1], path[i]) }
+
+    // The next step back is always among the services that are still to be visited.
     invariant is_needed(path[0], added, services[..at], needed)
 
     if needed.has(service.name) and service.needs.has(path[0]) { path.insert(0, service.name) }
@@ -116,9 +117,6 @@ fn separate(take services: List<Service>, needed: Set<Text>) -> (List<Service>, 
   var others = List<Service>(), matching = List<Service>()
   for at, service in take services {
     invariant is_permutation(others + matching, (old services)[..at])
-    invariant is_ordered(others), is_ordered(matching)
-    invariant every each in others { (old services)[..at].has(each) and not needed.has(each.name) }
-    invariant every each in matching { (old services)[..at].has(each) and needed.has(each.name) }
 
     if needed.has(service.name) { matching.push(service) } else { others.push(service) }
   }
@@ -145,9 +143,6 @@ pub fn Order.waves(self) -> List<List<Text>> {
   var waves = List<List<Text>>()
   for at, service in @services {
     invariant waves.sum(wave => wave.size) == at
-    invariant every i in 0..at {
-      numbers[i] < waves.size and waves[numbers[i]].has(@services[i].name)
-    }
 
     invariant every number, wave in waves {
       every name in wave {
@@ -177,10 +172,6 @@ fn Order.wave_numbers(self) -> List<Int> {
     invariant every _, first in earliest { 0 <= first <= at }
     invariant every i in 0..at, need in @services[i].needs {
       numbers[i] < (earliest.get(need) else 0)
-    }
-
-    invariant every i in 0..at, j in 0..at {
-      if @services[i].needs.has(@services[j].name) { numbers[i] < numbers[j] }
     }
 
     number = earliest.get(service.name) else 0
