@@ -1,6 +1,11 @@
 # Notes
 
 ## Open questions
+- **Is it acceptable that a cleanup which never yields can use up later hooks' grace?** SPEC.md says
+  that the rest can still drain, and here they may not (rule 3). Hooks share a core, and the runtime
+  only stops a cleanup by a CPU limit that's set before the hook starts. A lower limit would stop
+  hooks that are within their budgets. Holding a share back would shorten every budget, and still
+  not cover a cleanup that runs during a later wave. So neither is done.
 - **What is a hook's "share"?** SPEC.md doesn't say who it's shared with. If one wave divided all
   the remaining grace, a stuck listener alone in the first wave would leave nothing for the
   database. So the grace is divided equally among all the hooks that haven't had their turn, in this
@@ -14,7 +19,10 @@
 ## Rules that must always hold
 1. My hook never starts before every hook that depends on it has finished or been abandoned.
 2. The budgets of one wave never add up to more than the grace that remains, in whole milliseconds.
-3. A hook that overruns, fails or crashes doesn't stop the others from draining.
+3. A hook that overruns, fails or crashes doesn't stop the others from draining, unless it keeps the
+   core from them, by blocking or by computing without a yield. Computing is stopped once the hook
+   has used its budget in CPU time. In a cleanup, that can be a whole budget after its deadline, and
+   another for each value whose `cleanup` computes too. The hooks that lose their time are reported.
 4. A dependency cycle is refused when it's registered, and nothing else is refused as one.
 5. My hook runs at most once.
 6. The report says what happened to every hook, and never calls an interrupted one finished.

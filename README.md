@@ -62,6 +62,13 @@ gets 14 s.
   stopped once it has used its budget in CPU time, or by the runtime after a second if the program
   uses `Signal`. Until then it holds up its wave, whose other hooks may overrun because of it.
   Nothing can stop a call that blocks, such as a write to a hung disk.
+- **A cleanup that computes without yielding can cost later hooks their turn.** Inside `as_cleanup`,
+  `tasks.uncanceled` or a type's `cleanup`, the deadline doesn't stop a hook. Only the limit on CPU
+  time does, and waiting uses none of that. So a hook can wait out its budget, and then hold the core
+  for as long again, plus once more for each value whose `cleanup` does the same. That comes out of
+  the later hooks' time, and `drain` may return after the grace has ended. With a grace of 1 s and
+  two hooks, the first can take it all, and the second is reported as `:no_time`. A cleanup that
+  calls `tasks.yield_now()` as it goes lets the others drain.
 - Registering takes time in proportion to the hooks so far. A chain of 5,000 took about a second to
   register, and under 40 ms to drain.
 

@@ -53,6 +53,32 @@ test "a stuck hook is abandoned and reported, and the rest still drain" {
   })
 }
 
+// The limit of rule 3 in NOTES.md. test/cleanups.sh has it on the real runtime.
+test "a cleanup that holds the core spends the later hooks' grace, and the report says so" {
+  sim.set_max_delay(0ms)
+  (held, budget, outcome) =
+    each((200ms, 300ms, Outcome.finished), (500ms, 0s, Outcome.abandoned(:no_time)))
+
+  scope((edit hooks) => {
+    hooks.register("a", ["db"], _ => {
+      _ = tasks.sleep(1h)
+      as_cleanup(() => sim.block_core(held))
+    })
+
+    hooks.register("db", [], _ => {})
+    expect hooks.drain(1s).entries == [
+      Entry {
+        name: "a",
+        wave: 1,
+        budget: 500ms,
+        elapsed: 500ms + held,
+        outcome: :abandoned(:overran),
+      },
+      Entry { name: "db", wave: 2, budget, elapsed: 0s, outcome },
+    ]
+  })
+}
+
 data QueueGone { jobs: Int }
 
 QueueGone is Shown {

@@ -99,6 +99,9 @@ fn give_up(started: Started, budget: Duration) -> Ended {
 }
 
 // Calls a hook under its deadline, where a panic or an endless loop ends that hook alone.
+//
+// `stop_after_cancel` doesn't apply in a cleanup, so there only `cpu` stops a loop (NOTES.md, rule
+// 3). `tasks.isolated_yielding` would pause it, but refuses code that sleeps or has a cleanup.
 fn attempt(hook: Hook, budget: Duration, started: MonotonicTime) -> Ended {
   limits = tasks.Limits { cpu: :total(budget), stop_after_cancel: 0s }
   result = tasks.within(budget, () => {
