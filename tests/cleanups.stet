@@ -22,7 +22,7 @@ fn clean_up_at_deadline(kind: Str) {
     "yields" => as_cleanup(compute_and_yield)
     "as_cleanup" => as_cleanup(spin)
     "uncanceled" => tasks.uncanceled(forever, spin)
-    "value" => _ = Spinner {}
+    "value" => { _held = Spinner {} }
     else => panic("test/cleanups.sh passes one of those")
   }
 }
