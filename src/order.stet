@@ -45,7 +45,12 @@ spec fn is_cycle(path: [Text], added: Service, services: [Service]) -> Bool {
 
 pub fn Order.new() -> Order { Order { services: [] } }
 
-fn Order.has(self, name: Str) -> Bool { @services.any(service => service.name == name) }
+// Other claims are stated in terms of this, so it has its own.
+pub fn Order.has(self, name: Str) -> Bool {
+  claim result == any service in @services { service.name == name }
+
+  @services.any(service => service.name == name)
+}
 
 // Adds a service. It takes a few passes over those that are already there.
 pub fn Order.add(edit self, take added: Service) fails Refusal {
@@ -126,12 +131,22 @@ fn separate(take services: List<Service>, needed: Set<Text>) -> (List<Service>, 
 
 // Groups the names into waves. Each is in the first wave that follows all of its dependents'.
 pub fn Order.waves(self) -> List<List<Text>> {
-  // Every service is in a wave, and there's no room for one to be there twice.
+  // Every service is in a wave.
   claim every service in @services {
     any wave in result { wave.has(service.name) }
   }
 
   claim result.sum(wave => wave.size) == @services.size
+
+  // A wave has only registered names, and no name has two places.
+  claim every wave in result, name in wave { @has(name) }
+  claim is_each_once(result)
+
+  // No wave is empty, and no service could have been in an earlier one.
+  claim every wave in result { not wave.is_empty() }
+  claim every number in 1..result.size, name in result[number] {
+    any dependent in result[number - 1] { depends_on(@services, dependent, name) }
+  }
 
   claim every first in 0..result.size, second in 0..result.size {
     every dependent in result[first], dependency in result[second] {
@@ -150,11 +165,26 @@ pub fn Order.waves(self) -> List<List<Text>> {
       }
     }
 
-    while waves.size <= numbers[at] { waves.push([]) }
+    invariant every i in 0..at {
+      numbers[i] < waves.size and waves[numbers[i]].has(@services[i].name)
+    }
+
+    invariant every wave in waves { not wave.is_empty() }
+    invariant is_each_once(waves)
+
+    if numbers[at] == waves.size { waves.push([]) }
     waves[numbers[at]].push(service.name)
   }
 
   waves
+}
+
+spec fn is_each_once(waves: [List<Text>]) -> Bool {
+  every first in 0..waves.size, i in 0..waves[first].size {
+    every second in 0..waves.size, j in 0..waves[second].size {
+      if waves[first][i] == waves[second][j] { first == second and i == j }
+    }
+  }
 }
 
 // The wave of each service, counting from 0.
@@ -165,6 +195,12 @@ fn Order.wave_numbers(self) -> List<Int> {
     if dependent.needs.has(dependency.name) { result[i] < result[j] }
   }
 
+  claim every j, number in result {
+    number == 0 or any i in 0..j {
+      result[i] == number - 1 and @services[i].needs.has(@services[j].name)
+    }
+  }
+
   var numbers = List<Int>()
   var earliest = Map<Text, Int>()  // One more than the last wave that has a dependent of this name.
   for at, service in @services {
@@ -172,6 +208,10 @@ fn Order.wave_numbers(self) -> List<Int> {
     invariant every _, first in earliest { 0 <= first <= at }
     invariant every i in 0..at, need in @services[i].needs {
       numbers[i] < (earliest.get(need) else 0)
+    }
+
+    invariant every name, first in earliest {
+      any i in 0..at { numbers[i] == first - 1 and @services[i].needs.has(name) }
     }
 
     number = earliest.get(service.name) else 0
@@ -184,6 +224,12 @@ fn Order.wave_numbers(self) -> List<Int> {
 
 // The names that some service depends on, but that aren't registered. Each is listed once.
 pub fn Order.unknown_needs(self) -> List<Text> {
+  claim every name: Text {
+    result.has(name) == (not @has(name) and @services.any(service => service.needs.has(name)))
+  }
+
+  claim every i in 0..result.size, j in 0..i { result[i] != result[j] }
+
   known = Set.of(@services.map(service => service.name))
   Set.of(@services.flat_map(service => service.needs)).keys().filter(name => not known.has(name))
 }
