@@ -29,6 +29,11 @@ pub unique type Sequencer {
   hooks: Map<Text, Hook> = Map(),
   drained: Report? = none,
 }
+  // Until the drain, there's a hook for each service in the order, and no others.
+  claim if @drained is none {
+    @hooks.size == @order.services.size
+      and every name: Text { @hooks.has(name) == @order.has(name) }
+  }
 
 // The failure of a `register` after the drain. That hook's dependencies are already gone.
 pub data AlreadyDrained {}
@@ -58,6 +63,24 @@ pub fn Sequencer.register<E: Shown>(
   hook: concurrent fn(Duration) fails E,
 ) fails Refusal | AlreadyDrained {
   from hook
+  spec added = Service { name, needs: depends_on }
+  spec services = old @order.services
+
+  claim (fails AlreadyDrained) == (old @drained is not none)
+  claim (fails Refusal.duplicate(_)) == (old @drained is none and (old @hooks).has(name))
+  claim if fails Refusal.cycle(path) { order.is_cycle(path, added, services) }
+  claim if fails { identical(self, old self) }
+
+  // It's stored with just the dependencies that were given, and no other hook is touched.
+  claim if succeeds {
+    @hooks.has(name) and is_permutation(@order.services, services + [added])
+  }
+
+  claim every other: Text {
+    other == name or identical(@hooks.get(other), (old @hooks).get(other))
+  }
+
+  claim @drained == old @drained
 
   if @drained is not none { fail AlreadyDrained {} }
   @order.add(Service { name, needs: depends_on })
@@ -87,7 +110,7 @@ pub fn Sequencer.drain(edit self, grace: Duration) -> Report uses tasks, Clock {
     entries.append(@runner.run_wave(wave, edit @hooks))
   }
 
-  drained = Report { entries, unknown_dependencies: @unknown_dependencies() }
+  drained = Report { entries, unknown_dependencies: @order.unknown_needs() }
   @drained = drained
   drained
 }

@@ -35,7 +35,7 @@ spec fn depends_on(services: [Service], dependent: Str, dependency: Str) -> Bool
 }
 
 // `path` leads from `added` back to itself, along dependencies that were really declared.
-spec fn is_cycle(path: [Text], added: Service, services: [Service]) -> Bool {
+pub spec fn is_cycle(path: [Text], added: Service, services: [Service]) -> Bool {
   path.size >= 2
     and path[0] == added.name
     and path[path.size - 1] == added.name
@@ -54,7 +54,7 @@ pub fn Order.has(self, name: Str) -> Bool {
 
 // Adds a service. It takes a few passes over those that are already there.
 pub fn Order.add(edit self, take added: Service) fails Refusal {
-  claim if fails { @services == old @services }
+  claim if fails { identical(self, old self) }
   claim if succeeds { is_permutation(@services, old @services + [old added]) }
   claim (fails :duplicate(_)) == (old self).has(old added.name)
   claim if fails :cycle(path) { is_cycle(path, old added, @services) }
