@@ -35,6 +35,27 @@ pub unique type Sequencer {
       and every name: Text { @hooks.has(name) == @order.has(name) }
   }
 
+  // After it, every hook is used up, and is in the report.
+  claim if @drained is some(drained) {
+    @hooks.is_empty()
+      and is_account_of(drained.entries, @order)
+      and drained.unknown_dependencies == @order.unknown_needs()
+  }
+
+// There's exactly one entry for each service, after the entries of all that depend on it.
+spec fn is_account_of(entries: [Entry], planned: Order) -> Bool {
+  entries.size == planned.services.size
+    and every name: Text {
+      planned.has(name) == any entry in entries { entry.name == name }
+    }
+    and every i in 0..entries.size, j in 0..i { entries[i].name != entries[j].name }
+    and every i in 0..entries.size, j in 0..entries.size {
+      if order.depends_on(planned.services, entries[i].name, entries[j].name) {
+        i < j and entries[i].wave < entries[j].wave
+      }
+    }
+}
+
 // The failure of a `register` after the drain. That hook's dependencies are already gone.
 pub data AlreadyDrained {}
 
@@ -100,17 +121,65 @@ pub fn Sequencer.unknown_dependencies(self) -> List<Text> { @order.unknown_needs
 // Careful: a canceled task can't wait for hooks, so there they're all abandoned. Inside
 // `sockets.until_signal`, write `tasks.uncanceled(forever, () => hooks.drain(grace))`.
 pub fn Sequencer.drain(edit self, grace: Duration) -> Report uses tasks, Clock {
+  claim is_account_of(result.entries, @order)
+  claim @drained == result and identical(@order, old @order)
+  claim if old @drained is some(earlier) { result == earlier and identical(self, old self) }
+  claim result.unknown_dependencies == @order.unknown_needs()
+
   if @drained is some(earlier) { return earlier }
 
-  deadline = Clock.monotonic() + min(grace, tasks.deadline_left())
+  began = Clock.monotonic()
+  deadline = began + min(grace, tasks.deadline_left())
   var entries = List<Entry>()
-  for index, names in @order.waves() {
+  waves = @order.waves()
+  for index, names in waves {
+    invariant entries.size == waves[..index].sum(wave => wave.size)
+    invariant @hooks.size + entries.size == @order.services.size
+    invariant every name: Text {
+      @hooks.has(name) == any number in index..waves.size { waves[number].has(name) }
+    }
+
+    invariant every entry in entries {
+      1 <= entry.wave <= index and waves[entry.wave - 1].has(entry.name)
+    }
+
+    invariant every number in 0..index, name in waves[number] {
+      any entry in entries { entry.name == name }
+    }
+
+    invariant every i in 0..entries.size, j in 0..i {
+      entries[j].name != entries[i].name and entries[j].wave <= entries[i].wave
+    }
+
     later_hooks = @hooks.size - names.size
-    wave = tickets.issue(index + 1, names, later_hooks, deadline - Clock.monotonic())
+    now = Clock.monotonic()
+    wave = tickets.issue(index + 1, names, later_hooks, deadline - now)
+
+    // Whatever depends on a hook of this wave has had its ticket ended.
+    spec is_in_turn = every ticket in wave, service in @order.services {
+      if service.needs.has(ticket.name) {
+        any entry in entries { entry.name == service.name }
+      }
+    }
+
+    // The time is shared among just the hooks of this wave and the later ones.
+    spec share_ms = max((deadline - now).ms(), 0) / waves[index..].sum(later => later.size)
+    spec is_shared_out = every ticket in wave { ticket.budget.ms() == share_ms }
+
+    // The budgets fit in what's left of the caller's grace, unless the clock has gone backward.
+    spec left_us = max(grace.micros() - (now - began).micros(), 0)
+    spec is_in_grace = now < began or wave.sum(ticket => ticket.budget.ms()) <= left_us / 1000
+
+    holds(proof_only(is_in_turn and is_shared_out and is_in_grace))
     entries.append(@runner.run_wave(wave, edit @hooks))
   }
 
   drained = Report { entries, unknown_dependencies: @order.unknown_needs() }
   @drained = drained
   drained
+}
+
+// Claims `fact` at the line of the call. A `claim before` isn't proved in code that starts runs.
+fn holds(fact: ProofOnly<Bool>) {
+  proved require fact
 }

@@ -30,7 +30,7 @@ spec fn is_ordered(services: [Service]) -> Bool {
   }
 }
 
-spec fn depends_on(services: [Service], dependent: Str, dependency: Str) -> Bool {
+pub spec fn depends_on(services: [Service], dependent: Str, dependency: Str) -> Bool {
   any service in services { service.name == dependent and service.needs.has(dependency) }
 }
 

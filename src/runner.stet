@@ -37,6 +37,9 @@ pub fn scope<R: Owned, E>(f: scope fn(Runner) -> R fails E) -> R fails E {
 
 type Started { run: runs.Run, at: MonotonicTime }
 
+// How a hook's turn began.
+type Launch = running(Started) | given_up(Reason)
+
 // Runs each ticket's hook, and returns once they've all ended or been abandoned. A hook is removed
 // from `hooks` when its turn comes, so it can't have another.
 pub fn Runner.run_wave(
@@ -44,23 +47,57 @@ pub fn Runner.run_wave(
   take tickets: List<Ticket>,
   edit hooks: Map<Text, Hook>,
 ) -> List<Entry> {
-  var entries = List<Entry>(), running = List<(Ticket, Started)>()
-  for ticket in take tickets {
-    hook = hooks.swap_remove(ticket.name) else panic("a hook gets only one ticket")
-    if ticket.budget == 0s {
-      entries.push(ticket.abandon(0s, :no_time))
-    } else if tasks.is_canceled() {
-      entries.push(ticket.abandon(0s, :canceled))
-    } else if @start(ticket.name, hook, ticket.budget) is some(started) {
-      running.push((ticket, started))
-    } else {
-      entries.push(ticket.abandon(0s, :crashed))
+  proved require every i in 0..tickets.size {
+    hooks.has(tickets[i].name) and every j in 0..i { tickets[j].name != tickets[i].name }
+  }
+
+  claim result.size == (old tickets).size
+  claim every i, entry in result { (old tickets)[i].is_ended_by(entry) }
+
+  // Just these hooks are used up.
+  claim hooks.size == (old hooks).size - result.size
+  claim every name: Text {
+    hooks.has(name)
+      == ((old hooks).has(name) and every ticket in old tickets { ticket.name != name })
+  }
+
+  var launched = List<(Ticket, Launch)>()
+  for at, ticket in take tickets {
+    invariant launched.size == at
+    invariant every i in 0..at { identical(launched[i].0, (old tickets)[i]) }
+    invariant hooks.size == (old hooks).size - at
+    invariant every name: Text {
+      hooks.has(name)
+        == ((old hooks).has(name) and every i in 0..at { (old tickets)[i].name != name })
     }
+
+    launch = @launch(ticket, take_hook(edit hooks, ticket.name))
+    launched.push((ticket, launch))
   }
 
   // The budgets are equal, so the deadlines come in this order.
-  for (ticket, started) in take running { entries.push(@settle(ticket, started)) }
+  var entries = List<Entry>()
+  for (ticket, launch) in take launched {
+    entries.push(match launch {
+      :running(started) => @settle(ticket, started)
+      :given_up(reason) => ticket.abandon(0s, reason)
+    })
+  }
+
   entries
+}
+
+fn take_hook(edit hooks: Map<Text, Hook>, name: Str) -> Hook {
+  proved require hooks.has(name)
+  claim never panics
+
+  hooks.swap_remove(name) else never
+}
+
+fn Runner.launch(self, ticket: Ticket, hook: Hook) -> Launch {
+  if ticket.budget == 0s { return :given_up(:no_time) }
+  if tasks.is_canceled() { return :given_up(:canceled) }
+  :running(@start(ticket.name, hook, ticket.budget) else return :given_up(:crashed))
 }
 
 // Returns none if the run was killed before its first wait. `attempt` contains the hook's own

@@ -10,6 +10,10 @@ pub unique type Ticket {
   pub readonly budget: Duration,
 } must finish
 
+pub spec fn Ticket.is_ended_by(self, entry: Entry) -> Bool {
+  entry.name == @name and entry.wave == @wave and entry.budget == @budget
+}
+
 // Returns a ticket for each of a wave's hooks. `later_hooks` is how many are in the waves after it.
 // Those count toward the shares too, so that this wave can't use up their time.
 pub fn issue(wave: Int, names: [Text], later_hooks: Size, remaining: Duration) -> List<Ticket> {
