@@ -45,6 +45,7 @@ pub unique type Sequencer {
 // There's exactly one entry for each service, after the entries of all that depend on it.
 spec fn is_account_of(entries: [Entry], planned: Order) -> Bool {
   entries.size == planned.services.size
+    and every entry in entries { entry.agrees_with_budget() }
     and every name: Text {
       planned.has(name) == any entry in entries { entry.name == name }
     }
@@ -139,6 +140,7 @@ pub fn Sequencer.drain(edit self, grace: Duration) -> Report uses tasks, Clock {
       @hooks.has(name) == any number in index..waves.size { waves[number].has(name) }
     }
 
+    invariant every entry in entries { entry.agrees_with_budget() }
     invariant every entry in entries {
       1 <= entry.wave <= index and waves[entry.wave - 1].has(entry.name)
     }

@@ -25,6 +25,13 @@ Outcome is Shown {
 // Waves count from 1. `elapsed` is how long the hook ran before it ended or was abandoned.
 pub data Entry { name: Text, wave: Int, budget: Duration, elapsed: Duration, outcome: Outcome }
 
+// A hook that used all of its budget is abandoned, and only one with no budget is said to have
+// none.
+pub spec fn Entry.agrees_with_budget(self) -> Bool {
+  (@elapsed < @budget or @outcome is :abandoned(_))
+    and (@outcome is :abandoned(:no_time)) == (@budget == 0s)
+}
+
 Entry is Shown {
   fn text(self) -> Text {
     "wave {@wave}: {@name} ({@elapsed.ms()} of {@budget.ms()} ms) {@outcome}"

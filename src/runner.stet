@@ -11,7 +11,8 @@ import ./tickets { Ticket }
 // Takes its budget, and returns the message of its failure, if it had one.
 pub type Hook = later fn(Duration) -> Text?
 
-type Ending = returned(Text?) | stopped(Reason)
+// `:interrupted` means that the deadline or a stop ended one of the hook's waits.
+type Ending = returned(Text?) | interrupted | stopped(tasks.StopReason)
 data Ended { ending: Ending, elapsed: Duration }
 
 // A run has no result, so it leaves one here under its hook's name.
@@ -52,7 +53,9 @@ pub fn Runner.run_wave(
   }
 
   claim result.size == (old tickets).size
-  claim every i, entry in result { (old tickets)[i].is_ended_by(entry) }
+  claim every i, entry in result {
+    (old tickets)[i].is_ended_by(entry) and entry.agrees_with_budget()
+  }
 
   // Just these hooks are used up.
   claim hooks.size == (old hooks).size - result.size
@@ -65,6 +68,10 @@ pub fn Runner.run_wave(
   for at, ticket in take tickets {
     invariant launched.size == at
     invariant every i in 0..at { identical(launched[i].0, (old tickets)[i]) }
+    invariant every i in 0..at {
+      (launched[i].1 is :given_up(:no_time)) == ((old tickets)[i].budget == 0s)
+    }
+
     invariant hooks.size == (old hooks).size - at
     invariant every name: Text {
       hooks.has(name)
@@ -77,7 +84,12 @@ pub fn Runner.run_wave(
 
   // The budgets are equal, so the deadlines come in this order.
   var entries = List<Entry>()
-  for (ticket, launch) in take launched {
+  for at, (ticket, launch) in take launched {
+    invariant entries.size == at
+    invariant every i, entry in entries {
+      (old tickets)[i].is_ended_by(entry) and entry.agrees_with_budget()
+    }
+
     entries.push(match launch {
       :running(started) => @settle(ticket, started)
       :given_up(reason) => ticket.abandon(0s, reason)
@@ -113,26 +125,41 @@ fn Runner.settle(self, take ticket: Ticket, started: Started) -> Entry {
   // However this wait ends, it's the mailbox that says whether the hook has.
   time_left = ticket.budget - (Clock.monotonic() - started.at)
   tasks.limit_waits(time_left, () => started.run.wait()) catch _ {}
-  ended = @collect(ticket.name) else give_up(started, ticket.budget)
+  ended = @collect(ticket.name) else return give_up(ticket, started)
+  judge(ticket, ended)
+}
+
+// Ends the ticket of a hook that has left a result.
+fn judge(take ticket: Ticket, ended: Ended) -> Entry {
+  spec is_in_time = ended.elapsed < old ticket.budget
+
+  claim result.elapsed == ended.elapsed
+  claim (result.outcome is :finished) == (is_in_time and ended.ending is :returned(none))
+  claim (result.outcome is :failed(_)) == (is_in_time and ended.ending is :returned(some(_)))
+
+  // One that ends just at its deadline has overrun, so that it doesn't matter which task wakes
+  // first.
+  if ended.elapsed >= ticket.budget { return ticket.abandon(ended.elapsed, :overran) }
   match ended.ending {
     :returned(failure) => ticket.finish(ended.elapsed, failure)
-    :stopped(reason) => ticket.abandon(ended.elapsed, reason)
+    :interrupted => ticket.abandon(ended.elapsed, :overran)
+    :stopped(reason) => ticket.abandon(ended.elapsed, reason_for(reason))
   }
 }
 
 // Stops a run that has left no result, and says why there's none.
-fn give_up(started: Started, budget: Duration) -> Ended {
+fn give_up(take ticket: Ticket, started: Started) -> Entry {
   elapsed = Clock.monotonic() - started.at
   reason: Reason = if not started.run.is_running() {
     :crashed
-  } else if elapsed < budget and tasks.is_canceled() {
+  } else if elapsed < ticket.budget and tasks.is_canceled() {
     :canceled
   } else {
     :overran
   }
 
   started.run.stop()
-  Ended { ending: :stopped(reason), elapsed }
+  ticket.abandon(elapsed, reason)
 }
 
 // Calls a hook under its deadline, where a panic or an endless loop ends that hook alone.
@@ -142,18 +169,12 @@ fn give_up(started: Started, budget: Duration) -> Ended {
 fn attempt(hook: Hook, budget: Duration, started: MonotonicTime) -> Ended {
   limits = tasks.Limits { cpu: :total(budget), stop_after_cancel: 0s }
   result = tasks.within(budget, () => {
-    Ending.returned(tasks.isolated(limits, () => hook(budget))) catch stop {
-      :stopped(reason_for(stop.reason))
-    }
+    Ending.returned(tasks.isolated(limits, () => hook(budget))) catch stop { :stopped(stop.reason) }
   })
 
-  // A hook whose wait was interrupted may return normally, with its work half done. One that ends
-  // just at its deadline has overrun too, so that it doesn't matter which task wakes first.
-  elapsed = Clock.monotonic() - started
-  match result {
-    :whole(ending) if elapsed < budget => Ended { ending, elapsed }
-    else => Ended { ending: :stopped(:overran), elapsed }
-  }
+  // A hook whose wait was interrupted may return normally, with its work half done.
+  ending = if result is :whole(whole) { whole } else { :interrupted }
+  Ended { ending, elapsed: Clock.monotonic() - started }
 }
 
 table reason_for(stop: tasks.StopReason) -> Reason {

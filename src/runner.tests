@@ -69,6 +69,23 @@ test "a panic ends only its hook, before or after a wait" {
   expect entry.outcome == :abandoned(:crashed)
 }
 
+// The simulator has no limit on CPU time and sends no SIGTERM, so these endings are made up.
+test "each way that a hook can be stopped has its reason, unless it's too late" {
+  (ending, reason) = each(
+    (Ending.interrupted, Reason.overran),
+    (Ending.stopped(:panic), Reason.crashed),
+    (Ending.stopped(:memory), Reason.crashed),
+    (Ending.stopped(:cpu), Reason.overran),
+    (Ending.stopped(:shutdown), Reason.preempted),
+    (Ending.stopped(:canceled), Reason.canceled),
+  )
+
+  (elapsed, expected) = each((999999us, reason), (1s, Reason.overran))
+  for ticket in take issue(1, ["only"], 0, 1s) {
+    expect judge(ticket, Ended { ending, elapsed }).outcome == :abandoned(expected)
+  }
+}
+
 test "a hook with no budget isn't started" {
   (entry, took) = run_alone(999us, () => panic("it was started"))
   expect entry.outcome == :abandoned(:no_time) and took == 0s
