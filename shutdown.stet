@@ -106,10 +106,10 @@ pub fn Sequencer.register<E: Shown>(
 
   if @drained is not none { fail AlreadyDrained {} }
   @order.add(Service { name, needs: depends_on })
-  @hooks[name] = budget => {
+  @hooks[name] = Hook.new(budget => {
     hook(budget) catch failure { return "{failure}" }
     none
-  }
+  })
 }
 
 // The names that some hook depends on, but that haven't been registered. Check this once the

@@ -9,7 +9,12 @@ import ./report { Entry, Reason }
 import ./tickets { Ticket }
 
 // Takes its budget, and returns the message of its failure, if it had one.
-pub type Hook = later fn(Duration) -> Text?
+type Code = later fn(Duration) -> Text?
+
+// It can't be copied, and `Runner.start` uses it up, so it can't be started twice.
+pub unique type Hook { code: Code }
+
+pub fn Hook.new(take code: later fn(Duration) -> Text?) -> Hook { Hook { code } }
 
 // `:interrupted` means that the deadline or a stop ended one of the hook's waits.
 type Ending = returned(Text?) | interrupted | stopped(tasks.StopReason)
@@ -106,7 +111,7 @@ fn take_hook(edit hooks: Map<Text, Hook>, name: Str) -> Hook {
   hooks.swap_remove(name) else never
 }
 
-fn Runner.launch(self, ticket: Ticket, hook: Hook) -> Launch {
+fn Runner.launch(self, ticket: Ticket, take hook: Hook) -> Launch {
   if ticket.budget == 0s { return :given_up(:no_time) }
   if tasks.is_canceled() { return :given_up(:canceled) }
   :running(@start(ticket.name, hook, ticket.budget) else return :given_up(:crashed))
@@ -114,9 +119,10 @@ fn Runner.launch(self, ticket: Ticket, hook: Hook) -> Launch {
 
 // Returns none if the run was killed before its first wait. `attempt` contains the hook's own
 // panics, but the process's memory limit can still stop the code around it.
-fn Runner.start(self, name: Str, hook: Hook, budget: Duration) -> Started? {
+fn Runner.start(self, name: Str, take hook: Hook, budget: Duration) -> Started? {
+  Hook { code } = take hook
   at = Clock.monotonic()
-  run = runs.try_start(() => @post(name, attempt(hook, budget, at))) catch _ { return none }
+  run = runs.try_start(() => @post(name, attempt(code, budget, at))) catch _ { return none }
   Started { run, at }
 }
 
@@ -166,7 +172,7 @@ fn give_up(take ticket: Ticket, started: Started) -> Entry {
 //
 // `stop_after_cancel` doesn't apply in a cleanup, so there only `cpu` stops a loop (NOTES.md, rule
 // 3). `tasks.isolated_yielding` would pause it, but refuses code that sleeps or has a cleanup.
-fn attempt(hook: Hook, budget: Duration, started: MonotonicTime) -> Ended {
+fn attempt(hook: Code, budget: Duration, started: MonotonicTime) -> Ended {
   limits = tasks.Limits { cpu: :total(budget), stop_after_cancel: 0s }
   result = tasks.within(budget, () => {
     Ending.returned(tasks.isolated(limits, () => hook(budget))) catch stop { :stopped(stop.reason) }

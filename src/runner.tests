@@ -7,7 +7,7 @@ fn run_alone(budget: Duration, hook: concurrent fn() -> Text?) -> (Entry, Durati
   sim.set_max_delay(0ms)
   scope(runner => {
     var hooks = Map<Text, Hook>()
-    hooks["only"] = _ => hook()
+    hooks["only"] = Hook.new(_ => hook())
     started = Clock.monotonic()
     entries = runner.run_wave(issue(1, ["only"], 0, budget), edit hooks)
     expect entries.size == 1 and hooks.is_empty()
@@ -95,9 +95,9 @@ test "a wave's hooks run side by side, and each has its own outcome" {
   sim.set_max_delay(0ms)
   scope(runner => {
     var hooks = Map<Text, Hook>()
-    hooks["stuck"] = _ => work_for(1h)
-    hooks["slow"] = _ => work_for(900ms)
-    hooks["quick"] = _ => work_for(200ms)
+    hooks["stuck"] = Hook.new(_ => work_for(1h))
+    hooks["slow"] = Hook.new(_ => work_for(900ms))
+    hooks["quick"] = Hook.new(_ => work_for(200ms))
     started = Clock.monotonic()
     entries = runner.run_wave(issue(1, hooks.keys(), 0, 3s), edit hooks)
     expect Clock.monotonic() - started == 1s
