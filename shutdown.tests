@@ -170,3 +170,55 @@ test "a cancel abandons the running hook, and starts no others" {
     expect Journal.all().size == 2 and Clock.monotonic() - began == 3s
   })
 }
+
+test "a cancel reaches the running hook at once, and the scope waits for its cleanup" {
+  sim.set_max_delay(0ms)
+  began = Clock.monotonic()
+  scope((edit hooks) => {
+    hooks.register("web", [], budget => {
+      _ = tasks.sleep(1h)
+      as_cleanup(() => work("cleanup", budget, 2s))
+    })
+
+    _ = tasks.cancel_when(() => hooks.drain(30s), () => { _ = tasks.sleep(3s) })
+    expect Clock.monotonic() - began == 3s
+  })
+
+  expect starts(began) == [("cleanup", 3s, 30s)] and Clock.monotonic() - began == 5s
+}
+
+test "a hook that had overrun before the cancel is reported as overrunning" {
+  sim.set_max_delay(0ms)
+  scope((edit hooks) => {
+    hooks.register("web", [], _ => { _ = tasks.uncanceled(forever, () => tasks.sleep(4s)) })
+    drained = tasks.cancel_when(
+      () => hooks.drain(1s),
+      () => {
+        _ = tasks.sleep(900ms)
+        sim.block_core(200ms)
+      },
+    )
+
+    expect outcomes(drained) == [:abandoned(:overran)]
+  })
+}
+
+test "a hook that fails because its deadline cut it short has overrun" {
+  scope((edit hooks) => {
+    hooks.register("jobs", [], _ => {
+      if tasks.sleep(1h) is not :woke { fail QueueGone { jobs: 3 } }
+    })
+
+    expect outcomes(hooks.drain(1s)) == [:abandoned(:overran)]
+  })
+}
+
+test "no hook runs if the scope ends without a drain" {
+  is_failing = each(false, true)
+  scope((edit hooks) => {
+    register_three(edit hooks, 2s)
+    if is_failing { fail QueueGone { jobs: 3 } }
+  }) catch _ {}
+
+  expect Journal.all().is_empty()
+}

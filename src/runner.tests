@@ -35,6 +35,16 @@ test "a hook that returns because its wait was interrupted hasn't finished" {
   expect entry.outcome == :abandoned(:overran) and entry.elapsed == 1s and took == 1s
 }
 
+test "a hook that's interrupted well within its budget hasn't finished" {
+  (entry, took) = run_alone(1s, () => {
+    _ = work_for(10ms)
+    runs.stop_all()
+    work_for(100ms)
+  })
+
+  expect entry.outcome is :abandoned(_) and took == 10ms
+}
+
 test "a wave doesn't wait for a hook that ignores its deadline" {
   (entry, took) = run_alone(1s, () => tasks.uncanceled(forever, () => work_for(1h)))
   expect entry.outcome == :abandoned(:overran) and took == 1s

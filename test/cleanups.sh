@@ -11,10 +11,11 @@ check() {
   printf 'a abandoned: it overran its budget\n%s\n' "$3" | diff - "$work/out"
 }
 
-# A cleanup that yields takes no share from the others.
+# Outside a cleanup, a hook is stopped at its deadline. A cleanup that yields takes no share either.
+check no_cleanup one_share_left '1 finished, 1 abandoned'
 check yields one_share_left '1 finished, 1 abandoned'
 
-# One that doesn't yield is stopped, and the others drain in what's left.
+# A cleanup that doesn't yield is stopped, and the others drain in what's left.
 check as_cleanup many_shares_left '39 finished, 1 abandoned'
 check uncanceled many_shares_left '39 finished, 1 abandoned'
 check value many_shares_left '39 finished, 1 abandoned'

@@ -1,6 +1,6 @@
 // Hooks that compute in their cleanups, on the real clock. test/cleanups.sh runs this.
 //
-// In each case `a` sleeps until its deadline, and then has an endless cleanup. The program can only
+// In each case `a` sleeps until its deadline, and then computes forever. The program can only
 // end if the runtime stops that.
 
 import shutdown
@@ -19,6 +19,7 @@ unique type Spinner {} cleanup spin()
 fn clean_up_at_deadline(kind: Str) {
   _ = tasks.sleep(1h)
   match kind {
+    "no_cleanup" => spin()
     "yields" => as_cleanup(compute_and_yield)
     "as_cleanup" => as_cleanup(spin)
     "uncanceled" => tasks.uncanceled(forever, spin)

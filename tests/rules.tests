@@ -71,11 +71,16 @@ fn register_all(edit hooks: Sequencer, services: [Service]) -> List<Service> {
 
 data Drain { accepted: List<Service>, began: MonotonicTime, took: Duration, report: Report }
 
-fn drain(services: [Service], grace: Duration) -> Drain {
+fn drain(services: [Service], grace: Duration, cancel_after: Duration? = none) -> Drain {
   shutdown.scope((edit hooks) => {
     accepted = register_all(edit hooks, services)
     began = Clock.monotonic()
-    report = hooks.drain(grace)
+    report = if cancel_after is some(delay) {
+      tasks.cancel_when(() => hooks.drain(grace), () => { _ = tasks.sleep(delay) })
+    } else {
+      hooks.drain(grace)
+    }
+
     Drain { accepted, began, took: Clock.monotonic() - began, report }
   })
 }
@@ -152,6 +157,21 @@ test "a drain keeps the rules, and agrees with a plain model" (services: Service
   (entries, took) = model(drained.accepted, grace)
   expect drained.report.entries.sorted_by(entry => entry.name) == entries
   expect drained.took == took
+}
+
+test "the rules hold whenever the drain is canceled" (
+  services: Services,
+  grace_ms: u16,
+  tenths: u8,
+) {
+  sim.set_max_delay(0ms)
+  sim.allow_panics(services.size)
+  grace = 1ms * Int(grace_ms)
+  cancel_after = 100ms * Int(tenths)  // This often ties with the end of a hook.
+  drained = drain(services, grace, cancel_after)
+  expect_rules(drained, grace)
+  expect drained.took == min(model(drained.accepted, grace).1, cancel_after)
+  expect Journal.all().starts.all(start => start.at <= drained.began + cancel_after)
 }
 
 test "the rules hold whatever the order of tasks, and whichever hooks are stopped" {
