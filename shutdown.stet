@@ -127,6 +127,13 @@ pub fn Sequencer.drain(edit self, grace: Duration) -> Report uses tasks, Clock {
   claim if old @drained is some(earlier) { result == earlier and identical(self, old self) }
   claim result.unknown_dependencies == @order.unknown_needs()
 
+  // The report's waves are the plan's, counted from 1.
+  claim if old @drained is none {
+    every entry in result.entries {
+      1 <= entry.wave <= @order.waves().size and @order.waves()[entry.wave - 1].has(entry.name)
+    }
+  }
+
   if @drained is some(earlier) { return earlier }
 
   began = Clock.monotonic()
