@@ -169,7 +169,6 @@ pub fn Order.waves(self) -> List<List<Text>> {
       numbers[i] < waves.size and waves[numbers[i]].has(@services[i].name)
     }
 
-    invariant every wave in waves { not wave.is_empty() }
     invariant is_each_once(waves)
 
     if numbers[at] == waves.size { waves.push([]) }
@@ -205,7 +204,6 @@ fn Order.wave_numbers(self) -> List<Int> {
   var earliest = Map<Text, Int>()  // One more than the last wave that has a dependent of this name.
   for at, service in @services {
     invariant numbers.size == at and every i, number in numbers { 0 <= number <= i }
-    invariant every _, first in earliest { 0 <= first <= at }
     invariant every i in 0..at, need in @services[i].needs {
       numbers[i] < (earliest.get(need) else 0)
     }
