@@ -64,28 +64,51 @@ gets 14 s.
   Nothing can stop a call that blocks, such as a write to a hung disk.
 - **A cleanup that computes without yielding can cost later hooks their turn.** Inside `as_cleanup`,
   `tasks.uncanceled` or a type's `cleanup`, the deadline doesn't stop a hook. Only the limit on CPU
-  time does, and waiting uses none of that. So a hook can wait out its budget, and then hold the core
-  for as long again, plus once more for each value whose `cleanup` does the same. That comes out of
-  the later hooks' time, and `drain` may return after the grace has ended. With a grace of 1 s and
-  two hooks, the first can take it all, and the second is reported as `:no_time`. A cleanup that
-  calls `tasks.yield_now()` as it goes lets the others drain.
+  time does, and waiting uses none of that. So a hook can wait out its budget, and then hold the
+  core for as long again, plus once more for each value whose `cleanup` does the same. That comes
+  out of the later hooks' time, and `drain` may return after the grace has ended. With a grace of 1
+  s and two hooks, the first can take it all, and the second is reported as `:no_time`. A cleanup
+  that calls `tasks.yield_now()` as it goes lets the others drain.
 - Registering takes time in proportion to the hooks so far. A chain of 5,000 took about a second to
   register, and under 40 ms to drain.
 
 ## How it's checked
-**Proved,** for any services and any grace:
-- The registered services never form a cycle. A service is refused only if its name is taken, or if
-  it closes a real cycle, which the refusal spells out. A refusal leaves the others as they were.
-- The plan puts each service in exactly one wave, later than every service that depends on it.
-- Given the time that remains and the number of later hooks, a wave's budgets are equal shares in
-  whole milliseconds. They never sum past that time, and they leave as large a share for each later
-  hook.
+**Proved,** for any services, any grace and any readings of the clock, of calls that return:
+- The registered services never form a cycle. A hook is refused only if the drain has happened, its
+  name is taken, or it closes a real cycle, which the refusal spells out. A refusal changes nothing.
+- Registering stores a hook under its name, with just the dependencies given, and touches no other.
+  Until the drain, every service has a hook and every hook has a service.
+- Each service is in exactly one wave, which is the earliest that follows all its dependents'. No
+  wave is empty.
+- A drain gives each hook exactly one turn, and always finds the hook whose turn it is. Afterward no
+  hooks are left, and a second drain changes nothing and returns the same report.
+- A wave's turn comes only once every hook that depends on one of its own has been entered in the
+  report, as finished, failed or abandoned.
+- A wave's budgets are equal shares, in whole milliseconds, among its hooks and all those of later
+  waves. They never sum past what's left of the grace by the clock's reading as the wave begins,
+  given that the monotonic clock doesn't go backward.
+- The report has exactly one entry for each hook, with its wave, after its dependents' entries. A
+  hook whose measured time reaches its budget is reported as abandoned. It's `:no_time` if and only
+  if its budget was zero.
+- The report's unknown dependencies are exactly the names that are depended on but not registered,
+  each once.
 
-**Checked by the compiler:** each hook's ticket ends exactly once, as finished or abandoned.
+`register` is generic, so its proof is for the hooks of this repository's programs. It never calls
+the hook that it's given.
 
-**Checked at run time:** a hook is removed when its turn comes, and a second turn would panic.
+**Checked by the compiler:** each hook's ticket ends exactly once, as finished or abandoned. A
+stored hook can't be copied, and starting it uses it up.
 
-**Only tested:** carrying out the plan. That's measuring the time that remains, counting the later
-hooks, starting a wave only once the last has ended or been abandoned, stopping hooks, and what the
-report says. Generated programs are compared with a plain model, and one is simulated with reordered
-tasks and killed hooks. Scripts send real programs SIGTERM, with hooks that hang, spin and panic.
+**Only tested:** what happens inside a turn, since no proof sees into a stored hook or the run that
+it's started in. That covers:
+- that the turn calls the code that was registered, once, with its budget
+- that a hook is only entered in the report once it has really ended or been given up on
+- measuring its time, noticing that it was interrupted, stopping it, and the reason that's reported
+- that the others still drain after one overruns, fails or crashes, within the limits given above
+
+So are that the whole grace is shared out unless the caller's deadline is sooner, what a cancel
+does, `unknown_dependencies()`, and the report's text, `outcome` and `is_clean`.
+
+Generated programs are compared with a plain model and canceled at generated times, and one is
+simulated with reordered tasks and killed hooks. Scripts run real programs whose hooks hang, spin,
+panic and compute in their cleanups, and send some of them SIGTERM.

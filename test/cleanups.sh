@@ -1,5 +1,5 @@
 #!/bin/sh
-# Checks on the real runtime how far rule 3 of NOTES.md holds for a hook that computes in its cleanup.
+# Checks on the real runtime how far rule 3 of NOTES.md holds for a cleanup that computes.
 set -e
 work=$(mktemp -d)
 trap 'rm -rf "$work"' EXIT
