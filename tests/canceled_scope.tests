@@ -1,0 +1,27 @@
+// A scope that's canceled, around a drain that isn't. These matter most in an app that imports the
+// package, where the runtime only lets hooks outlast the cancel by 5 s. See test/imported.sh.
+
+import shutdown { Report, Sequencer }
+import sim
+import tasks
+
+fn wait(time: Duration) { _ = tasks.sleep(time) }
+
+fn register_stuck_web(edit hooks: Sequencer) {
+  sim.set_max_delay(0ms)
+  hooks.register("web", ["database"], _ => wait(1h))
+  hooks.register("database", [], _ => wait(1s))
+}
+
+test "the database still drains after a stuck hook, when the cancel came around the scope" {
+  drained = tasks.cancel_when(
+    () => shutdown.scope((edit hooks) => {
+      register_stuck_web(edit hooks)
+      wait(forever)
+      tasks.uncanceled(forever, () => hooks.drain(30s))
+    }),
+    () => wait(1m),
+  )
+
+  expect drained.entries.map(entry => entry.outcome) == [:abandoned(:overran), :finished]
+}
