@@ -12,7 +12,8 @@ type Needs = List<Name> where it.size <= 3
 data Service { name: Name, needs: Needs, tenths: u8, behavior: Behavior }
 type Services = List<Service> where it.size <= 10
 
-data Start { name: Name, at: MonotonicTime, budget: Duration }
+// `time_left` is how long the runtime would really have let the hook wait.
+data Start { name: Name, at: MonotonicTime, budget: Duration, time_left: Duration }
 
 // `ends` has when a hook had done all its work, and `exits` when it was gone, in whatever way.
 type Events {
@@ -39,7 +40,8 @@ fn note_exit(name: Name) { Journal.exit(name, Clock.monotonic()) }
 
 fn act(service: Service, budget: Duration) {
   _presence = Presence { name: service.name }
-  Journal.start(Start { name: service.name, at: Clock.monotonic(), budget })
+  time_left = tasks.deadline_left()
+  Journal.start(Start { name: service.name, at: Clock.monotonic(), budget, time_left })
   time = 100ms * Int(service.tenths)
   woken = if service.behavior is :ignores_deadline {
     tasks.uncanceled(forever, () => tasks.sleep(time))
@@ -73,16 +75,30 @@ data Drain { accepted: List<Service>, began: MonotonicTime, took: Duration, repo
 
 fn drain(services: [Service], grace: Duration, cancel_after: Duration? = none) -> Drain {
   shutdown.scope((edit hooks) => {
-    accepted = register_all(edit hooks, services)
-    began = Clock.monotonic()
-    report = if cancel_after is some(delay) {
-      tasks.cancel_when(() => hooks.drain(grace), () => { _ = tasks.sleep(delay) })
+    if cancel_after is some(delay) {
+      tasks.cancel_when(
+        () => register_and_drain(edit hooks, services, grace),
+        () => { _ = tasks.sleep(delay) },
+      )
     } else {
-      hooks.drain(grace)
+      register_and_drain(edit hooks, services, grace)
     }
-
-    Drain { accepted, began, took: Clock.monotonic() - began, report }
   })
+}
+
+fn register_and_drain(edit hooks: Sequencer, services: [Service], grace: Duration) -> Drain {
+  accepted = register_all(edit hooks, services)
+  began = Clock.monotonic()
+  report = hooks.drain(grace)
+  Drain { accepted, began, took: Clock.monotonic() - began, report }
+}
+
+// A cancel from outside reaches the scope, but not the drain.
+fn drain_uncanceled_after(delay: Duration, services: [Service], grace: Duration) -> Drain {
+  shutdown.scope((edit hooks) => tasks.uncanceled(forever, () => {
+    _ = tasks.sleep(delay)
+    register_and_drain(edit hooks, services, grace)
+  }))
 }
 
 // These hold however the tasks are scheduled.
@@ -172,6 +188,33 @@ test "the rules hold whenever the drain is canceled" (
   expect_rules(drained, grace)
   expect drained.took == min(model(drained.accepted, grace).1, cancel_after)
   expect Journal.all().starts.all(start => start.at <= drained.began + cancel_after)
+}
+
+test "a hook really has its budget, whenever the scope is canceled or runs out of time" (
+  services: Services,
+  grace_ms: u16,
+  tenths: u8,
+  is_deadline: Bool,
+) {
+  sim.set_max_delay(0ms)
+  sim.allow_panics(services.size)
+  grace = 1ms * Int(grace_ms)
+  delay = 100ms * Int(tenths)
+  interrupted_at = Clock.monotonic() + delay
+  drained = if is_deadline {
+    tasks.limit_waits(delay, () => drain_uncanceled_after(8s, services, grace))
+  } else {
+    tasks.cancel_when(
+      () => drain_uncanceled_after(8s, services, grace),
+      () => { _ = tasks.sleep(delay) },
+    )
+  }
+
+  expect_rules(drained, grace)
+  for start in Journal.all().starts {
+    // A cancel in the same instant may have come after the time was shared out.
+    if is_deadline or start.at != interrupted_at { expect start.time_left == start.budget }
+  }
 }
 
 test "the rules hold whatever the order of tasks, and whichever hooks are stopped" {
