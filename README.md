@@ -55,6 +55,9 @@ gets 14 s.
   reaches its service through a shared port, as the demo's does.
 - **Don't drain in a canceled task,** where every hook is abandoned. Inside `sockets.until_signal`,
   write `tasks.uncanceled(forever, () => hooks.drain(25s))`.
+- **Call `scope` outside `sockets.until_signal`,** and outside whatever else cancels at shutdown.
+  Stet only lets a package's work outlast a cancel or a deadline by 5 s. So if one reaches the call
+  of `scope`, the hooks share what's left of those 5 s, even if the drain is `uncanceled`.
 - **An abandoned hook may still be cleaning up** while its dependencies drain, if it's inside
   `as_cleanup` or `tasks.uncanceled`. `drain` doesn't wait for that, but `scope` does, so print the
   report inside the scope.

@@ -120,7 +120,8 @@ pub fn Sequencer.unknown_dependencies(self) -> List<Text> { @order.unknown_needs
 // A later call runs nothing, and returns the same report.
 //
 // Careful: a canceled task can't wait for hooks, so there they're all abandoned. Inside
-// `sockets.until_signal`, write `tasks.uncanceled(forever, () => hooks.drain(grace))`.
+// `sockets.until_signal`, write `tasks.uncanceled(forever, () => hooks.drain(grace))`, and call
+// `scope` outside `until_signal`. If the scope itself is canceled, the grace ends 5 s after that.
 pub fn Sequencer.drain(edit self, grace: Duration) -> Report uses tasks, Clock {
   claim is_account_of(result.entries, @order)
   claim @drained == result and identical(@order, old @order)
@@ -137,7 +138,7 @@ pub fn Sequencer.drain(edit self, grace: Duration) -> Report uses tasks, Clock {
   if @drained is some(earlier) { return earlier }
 
   began = Clock.monotonic()
-  deadline = began + min(grace, tasks.deadline_left())
+  grace_end = began + min(grace, tasks.deadline_left())
   var entries = List<Entry>()
   waves = @order.waves()
   for index, names in waves {
@@ -161,6 +162,7 @@ pub fn Sequencer.drain(edit self, grace: Duration) -> Report uses tasks, Clock {
     }
 
     later_hooks = @hooks.size - names.size
+    deadline = min(grace_end, @runner.deadline())
     now = Clock.monotonic()
     wave = tickets.issue(index + 1, names, later_hooks, deadline - now)
 

@@ -20,16 +20,26 @@ pub fn Hook.new(take code: later fn(Duration) -> Text?) -> Hook { Hook { code } 
 type Ending = returned(Text?) | interrupted | stopped(tasks.StopReason)
 data Ended { ending: Ending, elapsed: Duration }
 
-// A run has no result, so it leaves one here under its hook's name.
-type Mailbox { letters: Map<Text, Ended> = Map() }
+// A run has no result, so it leaves one here. A hook's is under its name.
+type Mailbox {
+  letters: Map<Text, Ended> = Map(),
+  run_deadline: MonotonicTime = MonotonicTime.distant_future(),
+}
 
 fn Mailbox.post(edit self, name: Str, ended: Ended) { @letters[name] = ended }
 fn Mailbox.collect(edit self, name: Str) -> Ended? { @letters.swap_remove(name) }
+fn Mailbox.set_deadline(edit self, deadline: MonotonicTime) { @run_deadline = deadline }
+fn Mailbox.deadline(self) -> MonotonicTime { @run_deadline }
 
-shared port Results = Mailbox { post, collect }
+shared port Results = Mailbox { post, collect, set_deadline, deadline }
 
 // The `with` in `scope` doesn't reach the caller's closure, so these carry the port's calls there.
-pub type Runner { post: later fn(Str, Ended), collect: later fn(Str) -> Ended? }
+pub type Runner {
+  post: later fn(Str, Ended),
+  collect: later fn(Str) -> Ended?,
+  set_deadline: later fn(MonotonicTime),
+  get_deadline: later fn() -> MonotonicTime,
+}
 
 // Calls `f`, and returns once it has returned and every hook that it started has ended.
 pub fn scope<R: Owned, E>(f: scope fn(Runner) -> R fails E) -> R fails E {
@@ -37,8 +47,18 @@ pub fn scope<R: Owned, E>(f: scope fn(Runner) -> R fails E) -> R fails E {
     runs.scope(() => f(Runner {
       post: (name, ended) => Results.post(name, ended),
       collect: name => Results.collect(name),
+      set_deadline: deadline => Results.set_deadline(deadline),
+      get_deadline: () => Results.deadline(),
     }))
   }
+}
+
+// When the runtime will cut every hook short, whatever its budget. A package's runs only get 5 s
+// past a cancel or a deadline from outside their scope, and only a run can see that limit.
+pub fn Runner.deadline(self) -> MonotonicTime {
+  // If the memory limit stops this run, the last reading stands.
+  _ = runs.try_start(() => @set_deadline(Clock.monotonic() + tasks.deadline_left())) catch _ {}
+  @get_deadline()
 }
 
 type Started { run: runs.Run, at: MonotonicTime }

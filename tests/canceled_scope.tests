@@ -25,3 +25,18 @@ test "the database still drains after a stuck hook, when the cancel came around 
 
   expect drained.entries.map(entry => entry.outcome) == [:abandoned(:overran), :finished]
 }
+
+test "the hooks get the whole grace, when the cancel came inside the scope" {
+  drained = shutdown.scope((edit hooks) => {
+    register_stuck_web(edit hooks)
+    tasks.cancel_when(
+      () => {
+        wait(forever)
+        tasks.uncanceled(forever, () => hooks.drain(30s))
+      },
+      () => wait(1m),
+    )
+  })
+
+  expect drained.entries.map(entry => (entry.budget, entry.elapsed)) == [(15s, 15s), (15s, 1s)]
+}
