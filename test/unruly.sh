@@ -32,3 +32,9 @@ spins abandoned: the runtime stopped it after SIGTERM
 last finished
 in time
 END
+
+check abort <<'END'
+ready
+aborts abandoned: it panicked or ran out of memory
+in time
+END

@@ -40,3 +40,16 @@ test "the hooks get the whole grace, when the cancel came inside the scope" {
 
   expect drained.entries.map(entry => (entry.budget, entry.elapsed)) == [(15s, 15s), (15s, 1s)]
 }
+
+test "a hook that the scope's cancel cuts short isn't blamed for overrunning" {
+  drained = tasks.cancel_when(
+    () => shutdown.scope((edit hooks) => {
+      register_stuck_web(edit hooks)
+      tasks.uncanceled(forever, () => hooks.drain(30s))
+    }),
+    () => wait(1s),
+  )
+
+  web = drained.entries[0]
+  expect web.outcome == :abandoned(if web.elapsed < web.budget { :canceled } else { :overran })
+}

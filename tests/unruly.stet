@@ -1,6 +1,7 @@
 // Hooks that never yield, which only the real runtime can stop. test/unruly.sh runs this.
 
 import net { Signal }
+import runtime
 import shutdown { Sequencer }
 import sockets
 import tasks
@@ -43,10 +44,19 @@ fn after_wait_for_term(edit hooks: Sequencer) {
   drain_and_print(edit hooks, 40s)
 }
 
+// The simulator turns this abort into a panic, but the runtime reports it as a cancel.
+fn with_abort(edit hooks: Sequencer) {
+  hooks.register("aborts", [], _ => runtime.abort_task(:transient("busy")))
+  Console.print("ready")
+  _ = Signal.wait_for_term()
+  drain_and_print(edit hooks, 40s)
+}
+
 fn main() {
   match Env.args() {
     ["until_signal"] => shutdown.scope(inside_until_signal)
     ["wait_for_term"] => shutdown.scope(after_wait_for_term)
+    ["abort"] => shutdown.scope(with_abort)
     else => panic("test/unruly.sh passes one of those")
   }
 }
