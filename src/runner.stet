@@ -163,6 +163,11 @@ fn judge(take ticket: Ticket, ended: Ended) -> Entry {
   claim (result.outcome is :finished) == (is_in_time and ended.ending is :returned(none))
   claim (result.outcome is :failed(_)) == (is_in_time and ended.ending is :returned(some(_)))
 
+  // Only a hook that used up its time is blamed for that, and only an interruption is a cancel.
+  claim (result.outcome is :abandoned(:overran))
+    == (not is_in_time or ended.ending is :stopped(:cpu))
+  claim (result.outcome is :abandoned(:canceled)) == (is_in_time and ended.ending is :interrupted)
+
   // One that ends just at its deadline has overrun, so that it doesn't matter which task wakes
   // first.
   if ended.elapsed >= ticket.budget { return ticket.abandon(ended.elapsed, :overran) }

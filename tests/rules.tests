@@ -120,6 +120,10 @@ fn expect_rules(drained: Drain, grace: Duration) {
     }
   }
 
+  for entry in report.entries {
+    if entry.outcome is :abandoned(:overran) { expect entry.elapsed >= entry.budget }
+  }
+
   // A wave can't have begun until the work that was done in time before it.
   var wave_began = began
   for wave in report.entries.chunks_by(entry => entry.wave) {
