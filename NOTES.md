@@ -37,7 +37,8 @@
 - A hook's budget is timed from its own start. One that ends at or after its deadline has overrun,
   even if it did all its work, and so has one that returns or fails because the deadline cut it short.
 - A hook that fails within its budget has ended, and its dependencies go on to drain. One that
-  panics is abandoned as `:crashed`.
+  panics or aborts itself is abandoned as `:crashed`.
+- A hook that's cut short from outside before its own deadline is abandoned as `:canceled`.
 - If the drain is canceled, the running hooks are abandoned, and no others start.
 - If `scope` ends without a call of `drain`, as when a failure passes through it, no hook runs.
 - Any text can be a name, and names are compared exactly. Listing a dependency twice does no harm.

@@ -16,7 +16,7 @@ pub unique type Hook { code: Code }
 
 pub fn Hook.new(take code: later fn(Duration) -> Text?) -> Hook { Hook { code } }
 
-// `:interrupted` means that the deadline or a stop ended one of the hook's waits.
+// `:interrupted` means that a deadline or a cancel cut the hook short.
 type Ending = returned(Text?) | interrupted | stopped(tasks.StopReason)
 data Ended { ending: Ending, elapsed: Duration }
 
@@ -173,7 +173,7 @@ fn judge(take ticket: Ticket, ended: Ended) -> Entry {
   if ended.elapsed >= ticket.budget { return ticket.abandon(ended.elapsed, :overran) }
   match ended.ending {
     :returned(failure) => ticket.finish(ended.elapsed, failure)
-    :interrupted => ticket.abandon(ended.elapsed, :overran)
+    :interrupted => ticket.abandon(ended.elapsed, :canceled)
     :stopped(reason) => ticket.abandon(ended.elapsed, reason_for(reason))
   }
 }
@@ -200,7 +200,10 @@ fn give_up(take ticket: Ticket, started: Started) -> Entry {
 fn attempt(hook: Code, budget: Duration, started: MonotonicTime) -> Ended {
   limits = tasks.Limits { cpu: :total(budget), stop_after_cancel: 0s }
   result = tasks.within(budget, () => {
-    Ending.returned(tasks.isolated(limits, () => hook(budget))) catch stop { :stopped(stop.reason) }
+    Ending.returned(tasks.isolated(limits, () => hook(budget))) catch stop {
+      if stop.reason is :canceled and tasks.is_canceled() { return :interrupted }
+      :stopped(stop.reason)
+    }
   })
 
   // A hook whose wait was interrupted may return normally, with its work half done.
@@ -208,9 +211,9 @@ fn attempt(hook: Code, budget: Duration, started: MonotonicTime) -> Ended {
   Ended { ending, elapsed: Clock.monotonic() - started }
 }
 
+// A real cancel is an interruption, so here `:canceled` means that the hook aborted itself.
 table reason_for(stop: tasks.StopReason) -> Reason {
-  :panic or :memory => :crashed
-  :cpu              => :overran
-  :shutdown         => :preempted
-  :canceled         => :canceled
+  :panic or :memory or :canceled => :crashed
+  :cpu                           => :overran
+  :shutdown                      => :preempted
 }

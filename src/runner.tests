@@ -42,7 +42,7 @@ test "a hook that's interrupted well within its budget hasn't finished" {
     work_for(100ms)
   })
 
-  expect entry.outcome is :abandoned(_) and took == 10ms
+  expect entry.outcome == :abandoned(:canceled) and took == 10ms
 }
 
 test "a wave doesn't wait for a hook that ignores its deadline" {
@@ -82,12 +82,12 @@ test "a panic ends only its hook, before or after a wait" {
 // The simulator has no limit on CPU time and sends no SIGTERM, so these endings are made up.
 test "each way that a hook can be stopped has its reason, unless it's too late" {
   (ending, reason) = each(
-    (Ending.interrupted, Reason.overran),
+    (Ending.interrupted, Reason.canceled),
     (Ending.stopped(:panic), Reason.crashed),
     (Ending.stopped(:memory), Reason.crashed),
     (Ending.stopped(:cpu), Reason.overran),
     (Ending.stopped(:shutdown), Reason.preempted),
-    (Ending.stopped(:canceled), Reason.canceled),
+    (Ending.stopped(:canceled), Reason.crashed),
   )
 
   (elapsed, expected) = each((999999us, reason), (1s, Reason.overran))
