@@ -79,6 +79,16 @@ test "a cleanup that holds the core spends the later hooks' grace, and the repor
   })
 }
 
+test "a quick hook isn't kept waiting while the rest of its wave is started" {
+  sim.set_max_delay(0ms)
+  scope((edit hooks) => {
+    hooks.register("quick", [], budget => work("quick", budget, 10ms))
+    hooks.register("index", [], _ => sim.block_core(300ms))
+    hooks.register("cache", [], _ => sim.block_core(300ms))
+    expect outcomes(hooks.drain(1500ms)) == [:finished, :finished, :finished]
+  })
+}
+
 data QueueGone { jobs: Int }
 
 QueueGone is Shown {

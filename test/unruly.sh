@@ -33,6 +33,17 @@ last finished
 in time
 END
 
+check one_after_another <<'END'
+ready
+flush 0 finished
+flush 1 finished
+flush 2 finished
+flush 3 finished
+flush 4 finished
+flush 5 finished
+in time
+END
+
 check abort <<'END'
 ready
 aborts abandoned: it panicked or ran out of memory

@@ -10,6 +10,11 @@ fn spin() {
   while Clock.monotonic() < MonotonicTime.distant_future() {}
 }
 
+fn compute_for(time: Duration) {
+  end = Clock.monotonic() + time
+  while Clock.monotonic() < end {}
+}
+
 // Tries its wait again each time that the deadline interrupts it.
 fn ignore_deadline() {
   while tasks.sleep(1h) is not :woke {}
@@ -44,6 +49,14 @@ fn after_wait_for_term(edit hooks: Sequencer) {
   drain_and_print(edit hooks, 40s)
 }
 
+// Together these compute for longer than that second, but none of them does alone.
+fn one_after_another(edit hooks: Sequencer) {
+  for i in 0..6 { hooks.register("flush {i}", [], _ => compute_for(250ms)) }
+  Console.print("ready")
+  _ = Signal.wait_for_term()
+  drain_and_print(edit hooks, 40s)
+}
+
 // The simulator turns this abort into a panic, but the runtime reports it as a cancel.
 fn with_abort(edit hooks: Sequencer) {
   hooks.register("aborts", [], _ => runtime.abort_task(:transient("busy")))
@@ -56,6 +69,7 @@ fn main() {
   match Env.args() {
     ["until_signal"] => shutdown.scope(inside_until_signal)
     ["wait_for_term"] => shutdown.scope(after_wait_for_term)
+    ["one_after_another"] => shutdown.scope(one_after_another)
     ["abort"] => shutdown.scope(with_abort)
     else => panic("test/unruly.sh passes one of those")
   }
