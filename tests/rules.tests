@@ -221,6 +221,41 @@ test "a hook really has its budget, whenever the scope is canceled or runs out o
   }
 }
 
+// It holds the core for `ms` as soon as it starts, or else only waits that long.
+data Chore { ms: u8, holds_core: Bool, depends_on_next: Bool }
+type Chores = List<Chore> where it.size <= 10
+
+fn register_chores(edit hooks: Sequencer, chores: [Chore]) {
+  for i, chore in chores {
+    has_need = chore.depends_on_next and i + 1 < chores.size
+    time = 1ms * Int(chore.ms)
+    holds_core = chore.holds_core
+    hooks.register("{i}", if has_need { ["{i + 1}"] } else { [] }, _ => {
+      if holds_core { sim.block_core(time) } else { _ = tasks.sleep(time) }
+    })
+  }
+}
+
+test "a drain never keeps the core for longer than one of its hooks does" (chores: Chores) {
+  sim.set_max_delay(0ms)
+  longest =
+    1ms * (chores.filter(chore => chore.holds_core).map(chore => Int(chore.ms)).max() else 0)
+  shutdown.scope((edit hooks) => {
+    register_chores(edit hooks, chores)
+    drained = tasks.cancel_when(() => hooks.drain(1h), () => expect_ticks_late_by_at_most(longest))
+    expect drained.is_clean()
+  })
+}
+
+// Stands for the program's other tasks, until it's canceled.
+fn expect_ticks_late_by_at_most(limit: Duration) {
+  while not tasks.is_canceled() {
+    due = Clock.monotonic() + 1ms
+    _ = tasks.sleep(1ms)
+    expect Clock.monotonic() - due <= limit
+  }
+}
+
 test "the rules hold whatever the order of tasks, and whichever hooks are stopped" {
   sim.allow_panics(6)
   services = [
