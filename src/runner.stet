@@ -105,6 +105,10 @@ pub fn Runner.run_wave(
 
     launch = @launch(ticket, take_hook(edit hooks, ticket.name))
     launched.push((ticket, launch))
+
+    // Starting a run isn't a wait, so without this the hooks' first steps would add up to one long
+    // computation. The next launch notices a cancel.
+    _ = tasks.yield_now()
   }
 
   // The budgets are equal, so the deadlines come in this order.
