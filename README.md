@@ -59,15 +59,15 @@ gets 14 s.
   Stet only lets a package's work outlast a cancel or a deadline by 5 s. So if one reaches the call
   of `scope`, the hooks share what's left of those 5 s, even if the drain is `uncanceled`.
 - **An abandoned hook may still be cleaning up** while its dependencies drain, if it's inside
-  `as_cleanup` or `tasks.uncanceled`. `drain` doesn't wait for that, but `scope` does, so print the
-  report inside the scope.
+  `as_cleanup` or `tasks.uncanceled`. `drain` doesn't wait for that, but `scope` does, however long
+  it takes, so print the report inside the scope.
 - **Hooks share a core, so long computations should call `tasks.yield_now()`.** One that doesn't is
-  stopped once it has used its budget in CPU time, or by the runtime after a second if the program
-  uses `Signal`. Until then it holds up its wave, whose other hooks may overrun because of it.
-  Nothing can stop a call that blocks, such as a write to a hung disk.
+  stopped at its deadline, or by the runtime after a second if the program uses `Signal`. Until then
+  it holds up its wave, whose other hooks may overrun because of it. Nothing can stop a call that
+  blocks, such as a write to a hung disk.
 - **A cleanup that computes without yielding can cost later hooks their turn.** Inside `as_cleanup`,
-  `tasks.uncanceled` or a type's `cleanup`, the deadline doesn't stop a hook. Only the limit on CPU
-  time does, and waiting uses none of that. So a hook can wait out its budget, and then hold the
+  `tasks.uncanceled` or a type's `cleanup`, the deadline doesn't stop a hook. Only computing for a
+  whole budget with no yield does. So a hook can wait out its budget, and then hold the
   core for as long again, plus once more for each value whose `cleanup` does the same. That comes
   out of the later hooks' time, and `drain` may return after the grace has ended. With a grace of 1
   s and two hooks, the first can take it all, and the second is reported as `:no_time`. A cleanup

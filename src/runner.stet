@@ -202,7 +202,8 @@ fn give_up(take ticket: Ticket, started: Started) -> Entry {
 // `stop_after_cancel` doesn't apply in a cleanup, so there only `cpu` stops a loop (NOTES.md, rule
 // 3). `tasks.isolated_yielding` would pause it, but refuses code that sleeps or has a cleanup.
 fn attempt(hook: Code, budget: Duration, started: MonotonicTime) -> Ended {
-  limits = tasks.Limits { cpu: :total(budget), stop_after_cancel: 0s }
+  // A `:total` limit would count helper threads, and so stop a hook that's within its budget.
+  limits = tasks.Limits { cpu: :per_slice(budget), stop_after_cancel: 0s }
   result = tasks.within(budget, () => {
     Ending.returned(tasks.isolated(limits, () => hook(budget))) catch stop {
       if stop.reason is :canceled and tasks.is_canceled() { return :interrupted }
