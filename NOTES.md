@@ -20,9 +20,10 @@
 1. My hook never starts before every hook that depends on it has finished or been abandoned.
 2. The budgets of one wave never add up to more than the grace that remains, in whole milliseconds.
 3. A hook that overruns, fails or crashes doesn't stop the others from draining, unless it keeps the
-   core from them, by blocking or by computing without a yield. Computing is stopped at the
-   hook's deadline. In a cleanup, it's only stopped after a whole budget of CPU time with no yield,
-   and each value whose `cleanup` computes gets that again. Hooks that lose their time are reported.
+   core from them, by blocking or by computing without a yield. Computing is stopped just after
+   the hook's deadline. In a cleanup, it's only stopped after a whole budget of CPU time with no
+   yield, and each value whose `cleanup` computes gets that again. Hooks that lose their time are
+   reported.
 4. A dependency cycle is refused when it's registered, and nothing else is refused as one.
 5. My hook runs at most once.
 6. The report says what happened to every hook, and never calls an interrupted one finished.

@@ -61,10 +61,13 @@ gets 14 s.
 - **An abandoned hook may still be cleaning up** while its dependencies drain, if it's inside
   `as_cleanup` or `tasks.uncanceled`. `drain` doesn't wait for that, but `scope` does, however long
   it takes, so print the report inside the scope.
+- **An interrupted hook has a tenth of its budget, and at most 100 ms, to reach its cleanup.** Then
+  it's stopped. If a rollback has to run even when another hook is holding the core, make it the
+  `cleanup` of a value that the hook holds from the start.
 - **Hooks share a core, so long computations should call `tasks.yield_now()`.** One that doesn't is
-  stopped at its deadline, or by the runtime after a second if the program uses `Signal`. Until then
-  it holds up its wave, whose other hooks may overrun because of it. Nothing can stop a call that
-  blocks, such as a write to a hung disk.
+  stopped just after its deadline, or by the runtime after a second if the program uses `Signal`.
+  Until then it holds up its wave, whose other hooks may overrun because of it. Nothing can stop a
+  call that blocks, such as a write to a hung disk.
 - **A cleanup that computes without yielding can cost later hooks their turn.** Inside `as_cleanup`,
   `tasks.uncanceled` or a type's `cleanup`, the deadline doesn't stop a hook. Only computing for a
   whole budget with no yield does. So a hook can wait out its budget, and then hold the

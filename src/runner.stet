@@ -203,7 +203,7 @@ fn give_up(take ticket: Ticket, started: Started) -> Entry {
 // 3). `tasks.isolated_yielding` would pause it, but refuses code that sleeps or has a cleanup.
 fn attempt(hook: Code, budget: Duration, started: MonotonicTime) -> Ended {
   // A `:total` limit would count helper threads, and so stop a hook that's within its budget.
-  limits = tasks.Limits { cpu: :per_slice(budget), stop_after_cancel: 0s }
+  limits = tasks.Limits { cpu: :per_slice(budget), stop_after_cancel: time_to_react(budget) }
   result = tasks.within(budget, () => {
     Ending.returned(tasks.isolated(limits, () => hook(budget))) catch stop {
       if stop.reason is :canceled and tasks.is_canceled() { return :interrupted }
@@ -215,6 +215,10 @@ fn attempt(hook: Code, budget: Duration, started: MonotonicTime) -> Ended {
   ending = if result is :whole(whole) { whole } else { :interrupted }
   Ended { ending, elapsed: Clock.monotonic() - started }
 }
+
+// How long an interrupted hook has to return or to reach its cleanup. One that computes instead
+// takes this from the later hooks, so it's kept to a small part of a share.
+fn time_to_react(budget: Duration) -> Duration { min(budget / 10, 100ms) }
 
 // A real cancel is an interruption, so here `:canceled` means that the hook aborted itself.
 table reason_for(stop: tasks.StopReason) -> Reason {
