@@ -6,10 +6,11 @@ trap 'rm -rf "$work"' EXIT
 stet build demo/main.stet -o "$work/demo"
 
 : > "$work/out"
-timeout -s KILL 60 "$work/demo" > "$work/out" &
+# The signal goes straight to the program, since `timeout` may not be ready to pass it on.
+timeout -s KILL 60 sh -c 'echo $$ > "$0"; exec "$@"' "$work/pid" "$work/demo" > "$work/out" &
 pid=$!
 until grep -q Serving "$work/out"; do kill -0 $pid; sleep 0.1; done
-kill -TERM $pid
+kill -TERM "$(cat "$work/pid")"
 status=0
 wait $pid || status=$?
 

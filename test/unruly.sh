@@ -8,10 +8,12 @@ stet build tests/unruly.stet -o "$work/unruly"
 # Runs the program in the mode $1, sends it SIGTERM, and compares its output with standard input.
 check() {
   : > "$work/out"
-  timeout -s KILL 60 "$work/unruly" "$1" > "$work/out" &
+  # The signal goes straight to the program, since `timeout` may not be ready to pass it on.
+  timeout -s KILL 60 sh -c 'echo $$ > "$0"; exec "$@"' "$work/pid" \
+    "$work/unruly" "$1" > "$work/out" &
   pid=$!
   until grep -q ready "$work/out"; do kill -0 $pid; sleep 0.1; done
-  kill -TERM $pid
+  kill -TERM "$(cat "$work/pid")"
   wait $pid
   diff - "$work/out"
 }
