@@ -124,11 +124,11 @@ test "a hook that needs every microsecond of its budget has overrun" {
   expect entry.outcome == :abandoned(:overran)
 }
 
-test "a run that's killed outside its hook is reported as a crash, before or after a wait" {
+test "a run that's killed outside its hook isn't the hook's crash, before or after a wait" {
   time = each(0s, 10ms)
   (entry, took) = simulate(replay: "task_panic(Results.post, 1)", () => {
     run_alone(1s, () => if time == 0s { none } else { work_for(time) })
   })
 
-  expect entry.outcome == :abandoned(:crashed) and took == time
+  expect entry.outcome == :abandoned(:preempted) and took == time
 }
