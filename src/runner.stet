@@ -136,6 +136,8 @@ fn take_hook(edit hooks: Map<Text, Hook>, name: Str) -> Hook {
 }
 
 fn Runner.launch(self, ticket: Ticket, take hook: Hook) -> Launch {
+  claim result is not :given_up(:crashed)
+
   if ticket.budget == 0s { return :given_up(:no_time) }
   if tasks.is_canceled() { return :given_up(:canceled) }
   :running(@start(ticket.name, hook, ticket.budget) else return :given_up(:crashed))
@@ -184,6 +186,8 @@ fn judge(take ticket: Ticket, ended: Ended) -> Entry {
 
 // Stops a run that has left no result, and says why there's none.
 fn give_up(take ticket: Ticket, started: Started) -> Entry {
+  claim result.outcome is not :abandoned(:crashed)  // A hook's own crash leaves a result.
+
   elapsed = Clock.monotonic() - started.at
   reason: Reason = if not started.run.is_running() {
     :crashed
