@@ -40,6 +40,7 @@
 - A hook that fails within its budget has ended, and its dependencies go on to drain. One that
   panics or aborts itself is abandoned as `:crashed`.
 - A hook that's cut short from outside before its own deadline is abandoned as `:canceled`.
+- One is `:preempted` if the runtime stops it after SIGTERM, or stops the package's code around it.
 - If the drain is canceled, the running hooks are abandoned, and no others start.
 - If `scope` ends without a call of `drain`, as when a failure passes through it, no hook runs.
 - Any text can be a name, and names are compared exactly. Listing a dependency twice does no harm.

@@ -4,7 +4,7 @@
 pub table Reason | description: Str {
   overran        | "it overran its budget"
   crashed        | "it panicked or ran out of memory"
-  preempted      | "the runtime stopped it after SIGTERM"
+  preempted      | "the runtime stopped it, as it may after SIGTERM"
   no_time        | "there was no time left to start it"
   canceled       | "the drain was canceled"
 }

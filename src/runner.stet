@@ -56,7 +56,7 @@ pub fn scope<R: Owned, E>(f: scope fn(Runner) -> R fails E) -> R fails E {
 // When the runtime will cut every hook short, whatever its budget. A package's runs only get 5 s
 // past a cancel or a deadline from outside their scope, and only a run can see that limit.
 pub fn Runner.deadline(self) -> MonotonicTime {
-  // If the memory limit stops this run, the last reading stands.
+  // If the runtime stops this run, the last reading stands.
   _ = runs.try_start(() => @set_deadline(Clock.monotonic() + tasks.deadline_left())) catch _ {}
   @get_deadline()
 }
@@ -140,11 +140,11 @@ fn Runner.launch(self, ticket: Ticket, take hook: Hook) -> Launch {
 
   if ticket.budget == 0s { return :given_up(:no_time) }
   if tasks.is_canceled() { return :given_up(:canceled) }
-  :running(@start(ticket.name, hook, ticket.budget) else return :given_up(:crashed))
+  :running(@start(ticket.name, hook, ticket.budget) else return :given_up(:preempted))
 }
 
 // Returns none if the run was killed before its first wait. `attempt` contains the hook's own
-// panics, but the process's memory limit can still stop the code around it.
+// panics, but the runtime can still stop the code around it, after SIGTERM or for lack of memory.
 fn Runner.start(self, name: Str, take hook: Hook, budget: Duration) -> Started? {
   Hook { code } = take hook
   at = Clock.monotonic()
@@ -190,7 +190,7 @@ fn give_up(take ticket: Ticket, started: Started) -> Entry {
 
   elapsed = Clock.monotonic() - started.at
   reason: Reason = if not started.run.is_running() {
-    :crashed
+    :preempted
   } else if elapsed < ticket.budget and tasks.is_canceled() {
     :canceled
   } else {

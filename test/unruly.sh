@@ -30,7 +30,7 @@ END
 
 check wait_for_term <<'END'
 ready
-spins abandoned: the runtime stopped it after SIGTERM
+spins abandoned: the runtime stopped it, as it may after SIGTERM
 last finished
 in time
 END
