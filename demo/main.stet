@@ -50,8 +50,8 @@ fn drain_on_signal(edit hooks: Sequencer) -> shutdown.Report {
   hooks.register("web", ["jobs", "database"], _ => drain_web())
   hooks.register("jobs", ["database"], drain_jobs)
 
-  Console.print("Serving. Press Ctrl-C to stop.")
-  _ = Signal.wait_for_term()
+  // The wait starts first, so the signal is being caught by the time that this prints.
+  _ = tasks.all(() => Console.print("Serving. Press Ctrl-C to stop."), () => Signal.wait_for_term())
   hooks.drain(2s)
 }
 

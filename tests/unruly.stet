@@ -20,6 +20,11 @@ fn ignore_deadline() {
   while tasks.sleep(1h) is not :woke {}
 }
 
+// SIGTERM is only caught once the wait has begun, and the second of these starts first.
+fn wait_for_term() {
+  _ = tasks.all(() => Console.print("ready"), () => Signal.wait_for_term())
+}
+
 fn drain_and_print(edit hooks: Sequencer, grace: Duration) {
   began = Clock.monotonic()
   report = hooks.drain(grace)
@@ -44,24 +49,21 @@ fn inside_until_signal(edit hooks: Sequencer) {
 fn after_wait_for_term(edit hooks: Sequencer) {
   hooks.register("spins", ["last"], _ => spin())
   hooks.register("last", [], _ => { _ = tasks.sleep(10ms) })
-  Console.print("ready")
-  _ = Signal.wait_for_term()
+  wait_for_term()
   drain_and_print(edit hooks, 40s)
 }
 
 // Together these compute for longer than that second, but none of them does alone.
 fn one_after_another(edit hooks: Sequencer) {
   for i in 0..6 { hooks.register("flush {i}", [], _ => compute_for(250ms)) }
-  Console.print("ready")
-  _ = Signal.wait_for_term()
+  wait_for_term()
   drain_and_print(edit hooks, 40s)
 }
 
 // The simulator turns this abort into a panic, but the runtime reports it as a cancel.
 fn with_abort(edit hooks: Sequencer) {
   hooks.register("aborts", [], _ => runtime.abort_task(:transient("busy")))
-  Console.print("ready")
-  _ = Signal.wait_for_term()
+  wait_for_term()
   drain_and_print(edit hooks, 40s)
 }
 
