@@ -6,6 +6,14 @@
   only stops a cleanup by a CPU limit that's set before the hook starts. A lower limit would stop
   hooks that are within their budgets. Holding a share back would shorten every budget, and still
   not cover a cleanup that runs during a later wave. So neither is done.
+- **Should a wave's hooks run one at a time?** They run side by side, so one that computes without
+  yielding uses up its neighbors' budgets too: a hook that needs a 10 ms wait is abandoned beside
+  it. The budgets would fit in the grace end to end, so taking turns would cure that. But a wave
+  would take the sum of its hooks' times, and two that wait for each other would both be abandoned.
+- **Is it acceptable that some faults in a hook end the whole drain?** A panic in a shared value's
+  editing method or an `atomic` block ends the process, with no report. And a run that a hook starts
+  with `runs.start` is outside its limits, so it can hold the core forever. A package can't contain
+  either. Only draining each service in a process of its own would.
 - **What is a hook's "share"?** SPEC.md doesn't say who it's shared with. If one wave divided all
   the remaining grace, a stuck listener alone in the first wave would leave nothing for the
   database. So the grace is divided equally among all the hooks that haven't had their turn, in this
@@ -23,7 +31,7 @@
    core from them, by blocking or by computing without a yield. Computing is stopped just after
    the hook's deadline. In a cleanup, it's only stopped after a whole budget of CPU time with no
    yield, and each value whose `cleanup` computes gets that again. Hooks that lose their time are
-   reported.
+   reported. The exceptions are a panic that ends the process, and a run that the hook starts.
 4. A dependency cycle is refused when it's registered, and nothing else is refused as one.
 5. My hook runs at most once.
 6. The report says what happened to every hook, and never calls an interrupted one finished.

@@ -53,6 +53,9 @@ gets 14 s.
 ### Things to know
 - **Provide the ports that hooks use outside `scope`.** A hook can't change what it captures, so it
   reaches its service through a shared port, as the demo's does.
+- **A panic in a shared port's editing method ends the process,** even when a hook called it, so no
+  other hook drains. Keep those methods to changes that can't fail.
+- **In a hook, start tasks with `tasks`, and not `runs`.** A run isn't held to the hook's budget.
 - **Don't drain in a canceled task,** where every hook is abandoned. Inside `sockets.until_signal`,
   write `tasks.uncanceled(forever, () => hooks.drain(25s))`.
 - **Call `scope` outside `sockets.until_signal`,** and outside whatever else cancels at shutdown.
@@ -70,13 +73,13 @@ gets 14 s.
   call that blocks, such as a write to a hung disk.
 - **A cleanup that computes without yielding can cost later hooks their turn.** Inside `as_cleanup`,
   `tasks.uncanceled` or a type's `cleanup`, the deadline doesn't stop a hook. Only computing for a
-  whole budget with no yield does. So a hook can wait out its budget, and then hold the
-  core for as long again, plus once more for each value whose `cleanup` does the same. That comes
-  out of the later hooks' time, and `drain` may return after the grace has ended. With a grace of 1
-  s and two hooks, the first can take it all, and the second is reported as `:no_time`. A cleanup
-  that calls `tasks.yield_now()` as it goes lets the others drain.
-- Registering takes time in proportion to the hooks so far. A chain of 5,000 took about a second to
-  register, and under 40 ms to drain.
+  whole budget with no yield does. So a hook can wait out its budget, and then hold the core for as
+  long again, plus once more for each value whose `cleanup` does the same. That comes out of the
+  later hooks' time, and `drain` may return after the grace has ended. With a grace of 1 s and two
+  hooks, the first can take it all, and the second is reported as `:no_time`. A cleanup that
+  calls `tasks.yield_now()` as it goes lets the others drain.
+- Registering takes time in proportion to the hooks and dependencies so far. A chain of 5,000 took
+  about a second to register, and under 40 ms to drain.
 
 ## How it's checked
 **Proved,** for any services, any grace and any readings of the clock, of calls that return:
@@ -96,6 +99,8 @@ gets 14 s.
 - The report has exactly one entry for each hook, with its wave, after its dependents' entries. A
   hook whose measured time reaches its budget is reported as abandoned. It's `:no_time` if and only
   if its budget was zero.
+- The verdict on a hook that ended in time is an overrun only if the limit on CPU time stopped it,
+  and a cancel only if it was interrupted. Passing that verdict to the report is only tested.
 - The report's unknown dependencies are exactly the names that are depended on but not registered,
   each once.
 
@@ -112,9 +117,12 @@ it's started in. That covers:
 - measuring its time, noticing that it was interrupted, stopping it, and the reason that's reported
 - that the others still drain after one overruns, fails or crashes, within the limits given above
 
-So are that the whole grace is shared out unless the caller's deadline is sooner, what a cancel
-does, `unknown_dependencies()`, and the report's text, `outcome` and `is_clean`.
+So are that the whole grace is shared out unless a deadline is sooner, that a hook really has all of
+its budget, what a cancel does, `unknown_dependencies()`, and the report's text, `outcome` and
+`is_clean`.
 
 Generated programs are compared with a plain model and canceled at generated times, and one is
-simulated with reordered tasks and killed hooks. Scripts run real programs whose hooks hang, spin,
-panic and compute in their cleanups, and send some of them SIGTERM.
+simulated with reordered tasks and killed hooks. Those tests are run again from an app that imports
+the package, since the runtime treats a package's code differently. Scripts run real programs whose
+hooks hang, spin, panic, use several cores, roll back and compute in their cleanups, and send some
+of them SIGTERM.
