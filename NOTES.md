@@ -1,28 +1,12 @@
 # Notes
 
 ## Open questions
-- **Is it acceptable that a cleanup which never yields can use up later hooks' grace?** SPEC.md says
-  that the rest can still drain, and here they may not (rule 3). Hooks share a core, and the runtime
-  only stops a cleanup by a CPU limit that's set before the hook starts. A lower limit would stop
-  hooks that are within their budgets. Holding a share back would shorten every budget, and still
-  not cover a cleanup that runs during a later wave. So neither is done.
-- **Should a wave's hooks run one at a time?** They run side by side, so one that computes without
-  yielding uses up its neighbors' budgets too: a hook that needs a 10 ms wait is abandoned beside
-  it. The budgets would fit in the grace end to end, so taking turns would cure that. But a wave
-  would take the sum of its hooks' times, and two that wait for each other would both be abandoned.
-- **Is it acceptable that some faults in a hook end the whole drain?** A panic in a shared value's
-  editing method or an `atomic` block ends the process, with no report. And a run that a hook starts
-  with `runs.start` is outside its limits, so it can hold the core forever. A package can't contain
-  either. Only draining each service in a process of its own would.
-- **What is a hook's "share"?** SPEC.md doesn't say who it's shared with. If one wave divided all
-  the remaining grace, a stuck listener alone in the first wave would leave nothing for the
-  database. So the grace is divided equally among all the hooks that haven't had their turn, in this
-  wave and in later ones. The price is that a slow first hook can be abandoned with grace to spare.
-- **What about a dependency that's never registered?** It has to be accepted at first, or services
-  couldn't register in any order. At shutdown it holds nothing up, and it's reported, since a
-  misspelled name would otherwise lose its ordering in silence.
-- **What if a share is less than a millisecond?** The hook is abandoned without being started, and
-  reported, since its first wait would be cut short anyway.
+- **Is it acceptable that hooks which hold the core can leave later ones less than the plan showed?**
+  The plan has a wave last as long as its largest budget. But a budget is timed from its hook's own
+  start, and a hook that computes without yielding delays its neighbors' starts. So two that each
+  compute for 300 of their 333 ms make their wave last 600 ms, though neither overruns. Timing
+  budgets from the wave's start would cure that, but would abandon hooks that finish today. So rule
+  9 counts it as a delay. Rule 7 still holds.
 
 ## Rules that must always hold
 1. My hook never starts before every hook that depends on it has finished or been abandoned.
@@ -35,8 +19,28 @@
 4. A dependency cycle is refused when it's registered, and nothing else is refused as one.
 5. My hook runs at most once.
 6. The report says what happened to every hook, and never calls an interrupted one finished.
+7. Whenever the minimums of the hooks still to run fit in the remaining grace, each hook in the wave
+   gets at least its minimum, and the wave's budgets leave enough for the later hooks' minimums.
+8. No budget passes its hook's cap.
+9. When only the hooks take time, and none runs past its budget, no hook gets less than the plan
+   showed for that grace. A hook that keeps its neighbors from starting counts as a delay.
 
 ## Other rules
+- A hook may have terms: a weight from 1 (the default) to 1,000, a minimum from zero (the default)
+  to a day, and a cap of at least 1 ms and at least the minimum. Times are first rounded down to a
+  millisecond, so a minimum of -0.5 ms is refused.
+- A registration is refused for the first of these that applies: a late call, a taken name, its
+  weight, its minimum, its cap, a cycle.
+- As a wave starts, the whole milliseconds that remain are shared among its hooks and all the later
+  ones. If their minimums don't fit, that's in proportion to the minimums alone. Otherwise each gets
+  its minimum, and the rest goes by weight, with what would pass a cap shared afresh among the
+  others. Only then is each share rounded down to a millisecond.
+- A hook with a budget of zero is abandoned without being started, and reported.
+- Each hook is abandoned at its own deadline, whatever the other budgets in its wave.
+- The plan supposes that each wave lasts as long as its largest budget. It depends only on the
+  registered hooks and the grace, so it knows nothing of a caller's deadline. Within a wave, it
+  orders names by their bytes, so m10 comes before m2.
+- A dependency that's never registered holds nothing up, and is reported.
 - A hook is in the earliest wave that follows all its dependents'. Waves count from 1, and the order
   within one isn't promised.
 - The next wave starts as soon as every hook of this one has ended or been abandoned.
