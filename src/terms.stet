@@ -30,6 +30,14 @@ pub type CapMs = Int where 1 <= it <= no_cap_ms
 pub data Demand { weight: Weight = 1, minimum_ms: MinimumMs = 0, cap_ms: CapMs = no_cap_ms }
   where minimum_ms <= cap_ms
 
+// How long a share can grow past its minimum before it reaches its cap.
+pub fn Demand.headroom_ms(self) -> Int { @cap_ms - @minimum_ms }
+
+// Whether this one reaches its cap before `other` does, as the spare time grows.
+pub fn Demand.fills_before(self, other: Demand) -> Bool {
+  @headroom_ms() * other.weight < other.headroom_ms() * @weight
+}
+
 // The first term that has to be refused, if there is one.
 pub spec fn Terms.fault(self) -> Term? {
   if not (1 <= @weight <= 1000) { return :weight }
