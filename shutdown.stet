@@ -13,6 +13,8 @@ import tasks
 import ./src/order { Order, Service }
 import ./src/report
 import ./src/runner { Hook, Runner }
+import ./src/sharing { Pool }
+import ./src/terms { Demand }
 import ./src/tickets
 
 pub type Refusal = order.Refusal
@@ -141,6 +143,7 @@ pub fn Sequencer.drain(edit self, grace: Duration) -> Report uses tasks, Clock {
   grace_end = began + min(grace, tasks.deadline_left())
   var entries = List<Entry>()
   waves = @order.waves()
+  var pool = Pool.new(waves.map(names => names.map(_ => Demand {})))
   for index, names in waves {
     invariant entries.size == waves[..index].sum(wave => wave.size)
     invariant @hooks.size + entries.size == @order.services.size
@@ -161,10 +164,9 @@ pub fn Sequencer.drain(edit self, grace: Duration) -> Report uses tasks, Clock {
       entries[j].name != entries[i].name and entries[j].wave <= entries[i].wave
     }
 
-    later_hooks = @hooks.size - names.size
     deadline = min(grace_end, @runner.deadline())
     now = Clock.monotonic()
-    wave = tickets.issue(index + 1, names, later_hooks, deadline - now)
+    wave = tickets.issue(index + 1, names, pool.share_out(deadline - now))
 
     // Whatever depends on a hook of this wave has had its ticket ended.
     spec is_in_turn = every ticket in wave, service in @order.services {

@@ -9,7 +9,7 @@ fn run_alone(budget: Duration, hook: concurrent fn() -> Text?) -> (Entry, Durati
     var hooks = Map<Text, Hook>()
     hooks["only"] = Hook.new(_ => hook())
     started = Clock.monotonic()
-    entries = runner.run_wave(issue(1, ["only"], 0, budget), edit hooks)
+    entries = runner.run_wave(issue(1, ["only"], [budget]), edit hooks)
     expect entries.size == 1 and hooks.is_empty()
     (entries[0], Clock.monotonic() - started)
   })
@@ -91,13 +91,13 @@ test "each way that a hook can be stopped has its reason, unless it's too late" 
   )
 
   (elapsed, expected) = each((999999us, reason), (1s, Reason.overran))
-  for ticket in take issue(1, ["only"], 0, 1s) {
+  for ticket in take issue(1, ["only"], [1s]) {
     expect judge(ticket, Ended { ending, elapsed }).outcome == :abandoned(expected)
   }
 }
 
 test "a hook with no budget isn't started" {
-  (entry, took) = run_alone(999us, () => panic("it was started"))
+  (entry, took) = run_alone(0s, () => panic("it was started"))
   expect entry.outcome == :abandoned(:no_time) and took == 0s
 }
 
@@ -109,7 +109,7 @@ test "a wave's hooks run side by side, and each has its own outcome" {
     hooks["slow"] = Hook.new(_ => work_for(900ms))
     hooks["quick"] = Hook.new(_ => work_for(200ms))
     started = Clock.monotonic()
-    entries = runner.run_wave(issue(1, hooks.keys(), 0, 3s), edit hooks)
+    entries = runner.run_wave(issue(1, hooks.keys(), [1s, 1s, 1s]), edit hooks)
     expect Clock.monotonic() - started == 1s
     expect entries.map(entry => (entry.name, entry.elapsed, entry.outcome)) == [
       ("stuck", 1s, Outcome.abandoned(:overran)),

@@ -42,6 +42,14 @@ pub fn Pool.new(take waves: List<List<Demand>>) -> Pool {
 // Returns the next wave's budgets, and moves past it. The later waves' hooks count in the sharing
 // too, so that this one can't use up their time.
 pub fn Pool.share_out(edit self, remaining: Duration) -> List<Duration> {
+  spec left_ms = max(remaining.ms(), 0)
+  spec wave = old @waves[@next]
+
+  claim result.size == wave.size
+
+  // The wave never gets more than there is.
+  claim result.sum(budget => budget.ms()) <= left_ms
+
   // A wave that starts after the grace has ended has nothing to share.
   rate = @rate(max(remaining.ms(), 0))
   budgets = @waves[@next].map(demand => Duration.from_ms(rate.share_ms(demand)))

@@ -22,6 +22,7 @@ test equal_budgets {
   2, 1, 30s    => [10s, 10s]
   3, 0, 101ms  => [33ms, 33ms, 33ms]
   2, 0, 3999us => [1ms, 1ms]
+  1, 0, 999us  => [0s]
   2, 1, 2ms    => [0s, 0s]
   1, 0, -5s    => [0s]
   0, 0, 30s    => []

@@ -6,7 +6,9 @@ pub data Ask { weight: Int, minimum: Int, cap: Int? }
 // Returns the share of each of `asks`, in `left` milliseconds.
 pub fn shares(asks: [Ask], left: Int) -> List<Int> {
   minimums = asks.sum(ask => ask.minimum)
-  if minimums > left { return asks.map(ask => Int(i128(left) * ask.minimum / minimums)) }
+  if minimums > left {
+    return asks.map(ask => Int(i128(left) * ask.minimum / minimums))
+  }
 
   var capped = Map<Int, Int>()
   loop {
