@@ -66,6 +66,13 @@ type Started { run: runs.Run, at: MonotonicTime }
 // How a hook's turn began.
 type Launch = running(Started) | given_up(Reason)
 
+fn Launch.deadline(self, budget: Duration) -> MonotonicTime {
+  match self {
+    :running(started) => started.at + budget
+    :given_up(_) => MonotonicTime.distant_future()
+  }
+}
+
 // Runs each ticket's hook, and returns once they've all ended or been abandoned. A hook is removed
 // from `hooks` when its turn comes, so it can't have another.
 pub fn Runner.run_wave(
@@ -77,10 +84,18 @@ pub fn Runner.run_wave(
     hooks.has(tickets[i].name) and every j in 0..i { tickets[j].name != tickets[i].name }
   }
 
+  // There's one entry for each ticket, in any order.
   claim result.size == (old tickets).size
-  claim every i, entry in result {
-    (old tickets)[i].is_ended_by(entry) and entry.agrees_with_budget()
+  claim every entry in result { entry.agrees_with_budget() }
+  claim every entry in result {
+    any ticket in old tickets { ticket.is_ended_by(entry) }
   }
+
+  claim every ticket in old tickets {
+    any entry in result { ticket.is_ended_by(entry) }
+  }
+
+  claim every i in 0..result.size, j in 0..i { result[j].name != result[i].name }
 
   // Just these hooks are used up.
   claim hooks.size == (old hooks).size - result.size
@@ -111,12 +126,14 @@ pub fn Runner.run_wave(
     _ = tasks.yield_now()
   }
 
-  // The budgets are equal, so the deadlines come in this order.
+  // Waiting for one hook mustn't take the wave past another's deadline.
+  launched.sort_by(((ticket, launch)) => launch.deadline(ticket.budget))
+  spec due = launched
   var entries = List<Entry>()
   for at, (ticket, launch) in take launched {
     invariant entries.size == at
     invariant every i, entry in entries {
-      (old tickets)[i].is_ended_by(entry) and entry.agrees_with_budget()
+      due[i].0.is_ended_by(entry) and entry.agrees_with_budget()
     }
 
     entries.push(match launch {

@@ -119,6 +119,34 @@ test "a wave's hooks run side by side, and each has its own outcome" {
   })
 }
 
+test "each hook is abandoned at its own deadline, whichever was started first" {
+  sim.set_max_delay(0ms)
+  (names, budgets) = each((["slow", "deaf"], [900ms, 50ms]), (["deaf", "slow"], [50ms, 900ms]))
+  scope(runner => {
+    var hooks = Map<Text, Hook>()
+    hooks["slow"] = Hook.new(_ => work_for(700ms))
+    hooks["deaf"] = Hook.new(_ => tasks.uncanceled(forever, () => work_for(500ms)))
+    entries = runner.run_wave(issue(1, names.map(name => Text(name)), budgets), edit hooks)
+    expect entries.map(entry => (entry.name, entry.elapsed, entry.outcome)).sorted_by(row => row.1)
+      == [("deaf", 50ms, Outcome.abandoned(:overran)), ("slow", 700ms, :finished)]
+  })
+}
+
+test "a hook that started late is due after one with a larger budget" {
+  sim.set_max_delay(0ms)
+  scope(runner => {
+    var hooks = Map<Text, Hook>()
+    hooks["early"] = Hook.new(_ => {
+      sim.block_core(300ms)
+      tasks.uncanceled(forever, () => work_for(1h))
+    })
+
+    hooks["late"] = Hook.new(_ => tasks.uncanceled(forever, () => work_for(1h)))
+    entries = runner.run_wave(issue(1, ["early", "late"], [400ms, 200ms]), edit hooks)
+    expect entries.all(entry => entry.elapsed == entry.budget)
+  })
+}
+
 test "a hook that needs every microsecond of its budget has overrun" {
   (entry, _) = simulate(only: [], () => run_alone(1s, () => work_for(1s)))
   expect entry.outcome == :abandoned(:overran)
