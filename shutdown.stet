@@ -18,19 +18,25 @@ import ./src/terms { Demand }
 import ./src/tickets
 
 pub type Refusal = order.Refusal
+pub type Terms = terms.Terms
+pub type Term = terms.Term
+pub type BadTerm = terms.BadTerm
 pub type Report = report.Report
 pub type Entry = report.Entry
 pub type Outcome = report.Outcome
 pub type Reason = report.Reason
 
 // It's unique, because a copy could run the same hooks again. `drained` is the report of the drain,
-// once there has been one.
+// once there has been one. `demands` has the terms of the hooks that were given any.
 pub unique type Sequencer {
   runner: Runner,
   order: Order = Order.new(),
   hooks: Map<Text, Hook> = Map(),
+  demands: Map<Text, Demand> = Map(),
   drained: Report? = none,
 }
+  claim every name, _ in @demands { @order.has(name) }
+
   // Until the drain, there's a hook for each service in the order, and no others.
   claim if @drained is none {
     @hooks.size == @order.services.size
@@ -104,7 +110,8 @@ pub fn Sequencer.register<E: Shown>(
     other == name or identical(@hooks.get(other), (old @hooks).get(other))
   }
 
-  claim @drained == old @drained
+  claim @drained == old @drained and identical(@demands, old @demands)
+  claim if succeeds { @demand_of(name) == Demand {} }
 
   if @drained is not none { fail AlreadyDrained {} }
   @order.add(Service { name, needs: depends_on })
@@ -113,6 +120,54 @@ pub fn Sequencer.register<E: Shown>(
     none
   })
 }
+
+// Registers a hook as `register` does, with terms that say how much time it needs.
+//
+// It's a separate call so that `register` can't fail with `BadTerm`, which its callers would have
+// to handle.
+pub fn Sequencer.register_with<E: Shown>(
+  edit self,
+  name: Str,
+  depends_on: [Text],
+  asked: Terms,
+  hook: concurrent fn(Duration) fails E,
+) fails Refusal | BadTerm | AlreadyDrained {
+  from hook
+  spec added = Service { name, needs: depends_on }
+  spec services = old @order.services
+  spec is_free = old @drained is none and not (old @hooks).has(name)
+
+  claim (fails AlreadyDrained) == (old @drained is not none)
+  claim (fails Refusal.duplicate(_)) == (old @drained is none and (old @hooks).has(name))
+  claim (fails BadTerm) == (is_free and terms.fault(asked) is not none)
+  claim if fails BadTerm(bad) { bad.name == name and terms.fault(asked) == bad.term }
+  claim if fails Refusal.cycle(path) { order.is_cycle(path, added, services) }
+  claim if fails { identical(self, old self) }
+
+  // It's stored with just the dependencies and terms that were given, and no other hook is touched.
+  claim if succeeds {
+    @hooks.has(name)
+      and is_permutation(@order.services, services + [added])
+      and @demand_of(name).stands_for(asked)
+  }
+
+  claim every other: Text {
+    other == name
+      or (identical(@hooks.get(other), (old @hooks).get(other))
+        and @demand_of(other) == (old self).demand_of(other))
+  }
+
+  claim @drained == old @drained
+
+  // These two refusals come before a bad term, and a cycle comes after it.
+  if @drained is not none { fail AlreadyDrained {} }
+  if @hooks.has(name) { fail Refusal.duplicate(name) }
+  demand = terms.accept(name, asked)
+  @register(name, depends_on, hook)
+  @demands[name] = demand
+}
+
+fn Sequencer.demand_of(self, name: Str) -> Demand { @demands.get(name) else Demand {} }
 
 // The names that some hook depends on, but that haven't been registered. Check this once the
 // program has started, to find a misspelled name before it matters.
@@ -126,7 +181,7 @@ pub fn Sequencer.unknown_dependencies(self) -> List<Text> { @order.unknown_needs
 // `scope` outside `until_signal`. If the scope itself is canceled, the grace ends 5 s after that.
 pub fn Sequencer.drain(edit self, grace: Duration) -> Report uses tasks, Clock {
   claim is_account_of(result.entries, @order)
-  claim @drained == result and identical(@order, old @order)
+  claim @drained == result and identical(@order, old @order) and identical(@demands, old @demands)
   claim if old @drained is some(earlier) { result == earlier and identical(self, old self) }
   claim result.unknown_dependencies == @order.unknown_needs()
 
@@ -143,7 +198,7 @@ pub fn Sequencer.drain(edit self, grace: Duration) -> Report uses tasks, Clock {
   grace_end = began + min(grace, tasks.deadline_left())
   var entries = List<Entry>()
   waves = @order.waves()
-  var pool = Pool.new(waves.map(names => names.map(_ => Demand {})))
+  var pool = Pool.new(waves.map(names => names.map(name => @demand_of(name))))
   for index, names in waves {
     invariant entries.size == waves[..index].sum(wave => wave.size)
     invariant @hooks.size + entries.size == @order.services.size
@@ -166,6 +221,7 @@ pub fn Sequencer.drain(edit self, grace: Duration) -> Report uses tasks, Clock {
 
     deadline = min(grace_end, @runner.deadline())
     now = Clock.monotonic()
+    spec waiting = pool.waiting()
     wave = tickets.issue(index + 1, names, pool.share_out(deadline - now))
 
     // Whatever depends on a hook of this wave has had its ticket ended.
@@ -176,8 +232,8 @@ pub fn Sequencer.drain(edit self, grace: Duration) -> Report uses tasks, Clock {
     }
 
     // The time is shared among just the hooks of this wave and the later ones.
-    spec share_ms = max((deadline - now).ms(), 0) / waves[index..].sum(later => later.size)
-    spec is_shared_out = every ticket in wave { ticket.budget.ms() == share_ms }
+    spec budgets = wave.map(ticket => ticket.budget)
+    spec is_shared_out = sharing.are_shares(budgets, waiting, max((deadline - now).ms(), 0))
 
     // The budgets fit in what's left of the caller's grace, unless the clock has gone backward.
     spec left_us = max(grace.micros() - (now - began).micros(), 0)

@@ -21,6 +21,30 @@ fn Rate.share_ms(self, demand: Demand) -> Int {
   }
 }
 
+// Whether this is the rate at which `demands` share `left_ms`. When it goes by weight, the hooks
+// that it overfills have just their caps, and the others share all that's left.
+spec fn Rate.is_right_for(self, demands: [Demand], left_ms: Int) -> Bool {
+  minimums_ms = demands.sum(demand => demand.minimum_ms)
+  if minimums_ms > left_ms {
+    return @basis is :minimums and @ms == left_ms and @parts == minimums_ms
+  }
+
+  filled_ms = demands.sum(demand => if @overfills(demand) { demand.headroom_ms() } else { 0 })
+  open_weight = demands.sum(demand => if @overfills(demand) { 0 } else { demand.weight })
+  @basis is :weights
+    and @ms >= 0
+    and @ms == left_ms - minimums_ms - filled_ms
+    and @parts == open_weight
+}
+
+// Whether `budgets` are the shares of the first of `demands`, when they all share `left_ms`.
+pub spec fn are_shares(budgets: [Duration], demands: [Demand], left_ms: Int) -> Bool {
+  budgets.size <= demands.size and any rate: Rate {
+    rate.is_right_for(demands, left_ms)
+      and every i, budget in budgets { budget.micros() == 1000 * rate.share_ms(demands[i]) }
+  }
+}
+
 // The hooks of each wave, of which `next` is the first that hasn't been given its budgets. The
 // other fields are about the hooks from there on, and keep a long chain of waves cheap.
 pub type Pool {
@@ -30,6 +54,8 @@ pub type Pool {
   minimums_ms: Int,
   weight: Int,
 }
+
+pub spec fn Pool.waiting(self) -> [Demand] { @waves[@next..].flat_map(wave => wave) }
 
 pub fn Pool.new(take waves: List<List<Demand>>) -> Pool {
   var demands = waves.flat_map(wave => wave)
@@ -46,6 +72,7 @@ pub fn Pool.share_out(edit self, remaining: Duration) -> List<Duration> {
   spec wave = old @waves[@next]
 
   claim result.size == wave.size
+  claim are_shares(result, (old self).waiting(), left_ms)
 
   // The wave never gets more than there is.
   claim result.sum(budget => budget.ms()) <= left_ms

@@ -2,7 +2,7 @@ import ./terms { Terms }
 import /tests/sharing_model { Ask }
 
 fn pool_of(waves: [List<Terms>]) -> Pool {
-  Pool.new(waves.map(wave => wave.map(asked => asked.accept("hook") catch _ {
+  Pool.new(waves.map(wave => wave.map(asked => terms.accept("hook", asked) catch _ {
     panic("bad terms")
   })))
 }

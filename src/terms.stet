@@ -39,10 +39,10 @@ pub fn Demand.fills_before(self, other: Demand) -> Bool {
 }
 
 // The first term that has to be refused, if there is one.
-pub spec fn Terms.fault(self) -> Term? {
-  if not (1 <= @weight <= 1000) { return :weight }
-  if @minimum < 0s or @minimum >= 24h + 1ms { return :minimum }
-  if @cap is some(cap) and (cap < 1ms or cap.ms() < @minimum.ms()) { return :cap }
+pub spec fn fault(terms: Terms) -> Term? {
+  if not (1 <= terms.weight <= 1000) { return :weight }
+  if terms.minimum < 0s or terms.minimum >= 24h + 1ms { return :minimum }
+  if terms.cap is some(cap) and (cap < 1ms or cap.ms() < terms.minimum.ms()) { return :cap }
   none
 }
 
@@ -52,15 +52,15 @@ pub spec fn Demand.stands_for(self, terms: Terms) -> Bool {
     and @cap_ms == if terms.cap is some(cap) { cap.ms() } else { 1 << 51 }
 }
 
-// Checks the terms of the hook `name`.
-pub fn Terms.accept(self, name: Str) -> Demand fails BadTerm {
-  claim fails == (@fault() is not none)
-  claim if fails BadTerm(bad) { bad.name == name and @fault() == bad.term }
-  claim if succeeds { result.stands_for(self) }
+// Checks the terms of the hook `name`. It isn't a method, since users would see that.
+pub fn accept(name: Str, terms: Terms) -> Demand fails BadTerm {
+  claim fails == (fault(terms) is not none)
+  claim if fails BadTerm(bad) { bad.name == name and fault(terms) == bad.term }
+  claim if succeeds { result.stands_for(terms) }
 
-  weight = Weight.of(@weight) else fail BadTerm { name, term: :weight }
-  minimum_ms = MinimumMs.of(@minimum.ms()) else fail BadTerm { name, term: :minimum }
-  cap = @cap else return Demand { weight, minimum_ms }
+  weight = Weight.of(terms.weight) else fail BadTerm { name, term: :weight }
+  minimum_ms = MinimumMs.of(terms.minimum.ms()) else fail BadTerm { name, term: :minimum }
+  cap = terms.cap else return Demand { weight, minimum_ms }
   if cap.ms() < max(minimum_ms, 1) { fail BadTerm { name, term: :cap } }
   Demand { weight, minimum_ms, cap_ms: cap.ms() }
 }

@@ -12,16 +12,16 @@ test "a term that's out of range is refused by name" {
     (Terms { minimum: 25h, cap: 0s }, Term.minimum),
   )
 
-  expect terms.accept("web") fails BadTerm(bad) and bad == BadTerm { name: "web", term }
+  expect accept("web", terms) fails BadTerm(bad) and bad == BadTerm { name: "web", term }
 }
 
 test "times are rounded down before they're checked" {
-  expect Terms { weight: 1000, minimum: 24h + 999us }.accept("web")
+  expect accept("web", Terms { weight: 1000, minimum: 24h + 999us })
     == Demand { weight: 1000, minimum_ms: 86_400_000 }
-  expect Terms { minimum: 500900us, cap: 500100us }.accept("web")
+  expect accept("web", Terms { minimum: 500900us, cap: 500100us })
     == Demand { minimum_ms: 500, cap_ms: 500 }
-  expect Terms { minimum: 999us, cap: 1999us }.accept("web") == Demand { cap_ms: 1 }
+  expect accept("web", Terms { minimum: 999us, cap: 1999us }) == Demand { cap_ms: 1 }
 }
 
-expect Terms {}.accept("web") == Demand {}
+expect accept("web", Terms {}) == Demand {}
 expect "{BadTerm { name: "web", term: :weight }}" == "the weight of web has to be from 1 to 1,000"
