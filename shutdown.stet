@@ -11,6 +11,7 @@ pub module
 
 import tasks
 import ./src/order { Order, Service }
+import ./src/plan
 import ./src/report
 import ./src/runner { Hook, Runner }
 import ./src/sharing { Pool }
@@ -21,6 +22,8 @@ pub type Refusal = order.Refusal
 pub type Terms = terms.Terms
 pub type Term = terms.Term
 pub type BadTerm = terms.BadTerm
+pub type Plan = plan.Plan
+pub type PlanEntry = plan.PlanEntry
 pub type Report = report.Report
 pub type Entry = report.Entry
 pub type Outcome = report.Outcome
@@ -169,6 +172,17 @@ pub fn Sequencer.register_with<E: Shown>(
 
 fn Sequencer.demand_of(self, name: Str) -> Demand { @demands.get(name) else Demand {} }
 
+fn Sequencer.pool(self, waves: [List<Text>]) -> Pool {
+  Pool.new(waves.map(names => names.map(name => @demand_of(name))))
+}
+
+// The budgets that `drain(grace)` would give, if every hook used all of its own. It runs nothing,
+// and is the same after the drain. Check that it `fits()` once the program has started.
+pub fn Sequencer.plan(self, grace: Duration) -> Plan uses nothing {
+  waves = @order.waves()
+  plan.make(waves, @pool(waves), grace)
+}
+
 // The names that some hook depends on, but that haven't been registered. Check this once the
 // program has started, to find a misspelled name before it matters.
 pub fn Sequencer.unknown_dependencies(self) -> List<Text> { @order.unknown_needs() }
@@ -198,7 +212,7 @@ pub fn Sequencer.drain(edit self, grace: Duration) -> Report uses tasks, Clock {
   grace_end = began + min(grace, tasks.deadline_left())
   var entries = List<Entry>()
   waves = @order.waves()
-  var pool = Pool.new(waves.map(names => names.map(name => @demand_of(name))))
+  var pool = @pool(waves)
   for index, names in waves {
     invariant entries.size == waves[..index].sum(wave => wave.size)
     invariant @hooks.size + entries.size == @order.services.size

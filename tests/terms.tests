@@ -1,6 +1,8 @@
-// Hooks that say how much time they need.
+// Hooks that say how much time they need, and the plan for them.
 
-import shutdown { AlreadyDrained, BadTerm, Outcome, Refusal, Report, Sequencer, Term, Terms }
+import shutdown {
+  AlreadyDrained, BadTerm, Outcome, Plan, PlanEntry, Refusal, Report, Sequencer, Term, Terms,
+}
 import sim
 import tasks
 
@@ -8,6 +10,10 @@ fn wait(time: Duration) { _ = tasks.sleep(time) }
 
 fn budgets(drained: Report) -> List<(Text, Duration)> {
   drained.entries.map(entry => (entry.name, entry.budget)).sorted()
+}
+
+fn planned_budgets(plan: Plan) -> List<(Text, Duration)> {
+  plan.entries.map(entry => (entry.name, entry.budget)).sorted()
 }
 
 const metrics = List.filled_by(12, i => "m{i + 1}")
@@ -33,6 +39,40 @@ test "slow hooks with minimums finish beside many tiny ones with caps" {
   })
 }
 
+test "the plan shows what hooks that wait forever get, before the drain and after it" {
+  shutdown.scope((edit hooks) => {
+    register_server(edit hooks, forever)
+    began = Clock.monotonic()
+    plan = hooks.plan(3s)
+    expect plan.fits() and Clock.monotonic() == began
+    expect "{plan}".lines().map(line => copy line)
+      == ["wave 1: web (1053 ms)", "wave 2: jobs (1253 ms)", "wave 3: db (454 ms)"]
+        + [1, 10, 11, 12, 2, 3, 4, 5, 6, 7, 8, 9].map(n => "wave 4: m{n} (20 ms)")
+    expect plan.entries[0] == PlanEntry { name: "web", wave: 1, minimum: 600ms, budget: 1053ms }
+    expect budgets(hooks.drain(3s)) == planned_budgets(plan)
+    expect hooks.plan(3s) == plan
+  })
+}
+
+test "a plan runs no hook, and covers those that are registered after an earlier one" {
+  shutdown.scope((edit hooks) => {
+    empty = hooks.plan(each(1s, -1s))
+    expect empty.fits() and "{empty}" == ""
+    hooks.register("web", [], _ => panic("it was started"))
+    expect "{hooks.plan(1s)}" == "wave 1: web (1000 ms)"
+  })
+}
+
+test "a plan fits from the first grace that starts every hook with its minimum" {
+  shutdown.scope((edit hooks) => {
+    hooks.register_with("web", ["db"], Terms { minimum: 800ms }, _ => {})
+    hooks.register_with("db", [], Terms { minimum: 400ms }, _ => {})
+    expect hooks.plan(1200ms).fits() and not hooks.plan(1199999us).fits()
+    hooks.register("log", [], _ => {})
+    expect hooks.plan(1203ms).fits() and not hooks.plan(1202ms).fits()
+  })
+}
+
 test "without terms, the same slow hooks get equal shares and are abandoned" {
   sim.set_max_delay(0ms)
   shutdown.scope((edit hooks) => {
@@ -55,8 +95,9 @@ fn budgets_side_by_side(all_terms: [Terms], grace: Duration) -> List<Duration> {
       hooks.register_with("abc"[i..i + 1], [], terms, _ => {})
     }
 
+    plan = hooks.plan(grace)
     drained = hooks.drain(grace)
-    expect drained.is_clean()
+    expect drained.is_clean() and budgets(drained) == planned_budgets(plan)
     budgets(drained).map(((_, budget)) => budget)
   })
 }
@@ -83,6 +124,19 @@ test "minimums that don't fit share the grace, and a hook without one isn't star
     hooks.register_with("web", ["db"], Terms { minimum: 800ms }, _ => wait(100ms))
     hooks.register_with("db", [], Terms { minimum: 400ms }, _ => {})
     hooks.register("log", [], _ => panic("it was started"))
+    expect not hooks.plan(600ms).fits()
+    expect "{hooks.plan(600ms)}".lines() == [
+      "wave 1: log (0 ms), no time to start",
+      "wave 1: web (400 ms), short of its minimum of 800 ms",
+      "wave 2: db (200 ms), short of its minimum of 400 ms",
+    ]
+
+    expect "{hooks.plan(each(999us, 0s, -1s, -forever))}".lines() == [
+      "wave 1: log (0 ms), no time to start",
+      "wave 1: web (0 ms), no time to start",
+      "wave 2: db (0 ms), no time to start",
+    ]
+
     drained = hooks.drain(600ms)
     expect budgets(drained) == [("db", 500ms), ("log", 0s), ("web", 400ms)]
     expect drained.outcome("log") == Outcome.abandoned(:no_time)

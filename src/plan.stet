@@ -1,0 +1,45 @@
+// The budgets that the hooks would get, if each of them used all of its own.
+
+import ./sharing { Pool }
+
+// Waves count from 1, as in a report.
+pub data PlanEntry { name: Text, wave: Int, minimum: Duration, budget: Duration }
+
+PlanEntry is Shown {
+  fn text(self) -> Text {
+    line = "wave {@wave}: {@name} ({@budget.ms()} ms)"
+    if @budget == 0s { return "{line}, no time to start" }
+    if @budget < @minimum { return "{line}, short of its minimum of {@minimum.ms()} ms" }
+    line
+  }
+}
+
+// `entries` has one for each hook, by wave and then by name.
+pub data Plan { entries: List<PlanEntry> }
+
+// Whether every hook would be started, with at least its minimum.
+pub fn Plan.fits(self) -> Bool {
+  @entries.all(entry => entry.budget > 0s and entry.budget >= entry.minimum)
+}
+
+Plan is Shown {
+  fn text(self) -> Text { @entries.map(entry => "{entry}").join("\n") }
+}
+
+// `waves` has the names of the pool's hooks.
+pub fn make(waves: [List<Text>], take pool: Pool, grace: Duration) -> Plan {
+  var entries = List<PlanEntry>(), remaining = grace
+  for index, names in waves {
+    budgets = pool.share_out(remaining)
+    for at, name in names {
+      minimum = Duration.from_ms(pool.waves[index][at].minimum_ms)
+      entries.push(PlanEntry { name, wave: index + 1, minimum, budget: budgets[at] })
+    }
+
+    // A wave's hooks run side by side, so it lasts as long as its largest budget.
+    if budgets.max() is some(largest) { remaining -= largest }
+  }
+
+  entries.sort_by(entry => (entry.wave, entry.name[..]))
+  Plan { entries }
+}
