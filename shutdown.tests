@@ -79,6 +79,19 @@ test "a cleanup that holds the core spends the later hooks' grace, and the repor
   })
 }
 
+// The limit of rule 9 in NOTES.md.
+test "hooks that hold the core in turn leave a later one less than planned, but its minimum" {
+  sim.set_max_delay(0ms)
+  scope((edit hooks) => {
+    for name in ["index", "cache"] { hooks.register(name, ["db"], _ => sim.block_core(300ms)) }
+    hooks.register_with("db", [], Terms { minimum: 50ms }, _ => {})
+    expect hooks.plan(1s).entries.map(entry => entry.budget) == [316ms, 316ms, 684ms]
+    drained = hooks.drain(1s)
+    expect drained.is_clean()
+      and drained.entries.map(entry => entry.budget) == [316ms, 316ms, 400ms]
+  })
+}
+
 test "a quick hook isn't kept waiting while the rest of its wave is started" {
   sim.set_max_delay(0ms)
   scope((edit hooks) => {

@@ -1,16 +1,33 @@
 // Checks the rules in NOTES.md on generated programs, by what their hooks see.
 
-import shutdown { Report, Sequencer }
+import shutdown { Plan, Report, Sequencer, Terms }
 import sim
 import tasks
+import ./sharing_model { Ask }
 
 type Name = a | b | c | d | e | f
 type Behavior = returns | gives_up | panics | ignores_deadline | cleans_up_slowly
 type Needs = List<Name> where it.size <= 3
 
+// Good terms, with times in tenths of a second.
+type Weight = Int where 1 <= it <= 1000
+data Wish { weight: Weight, minimum: u8, headroom: u8? }
+
 // A hook works for `tenths` tenths of a second, and then does what its behavior says.
-data Service { name: Name, needs: Needs, tenths: u8, behavior: Behavior }
+data Service { name: Name, needs: Needs, tenths: u8, behavior: Behavior, wish: Wish? = none }
 type Services = List<Service> where it.size <= 10
+
+fn Service.ask(self) -> Ask {
+  wish = @wish else return Ask { weight: 1, minimum: 0, cap: none }
+  minimum = 100 * Int(wish.minimum)
+  cap = wish.headroom.map(headroom => max(minimum + 100 * Int(headroom), 1))
+  Ask { weight: wish.weight, minimum, cap }
+}
+
+fn Service.terms(self) -> Terms {
+  Ask { weight, minimum, cap } = @ask()
+  Terms { weight, minimum: 1ms * minimum, cap: cap.map(ms => 1ms * ms) }
+}
 
 // `time_left` is how long the runtime would really have let the hook wait.
 data Start { name: Name, at: MonotonicTime, budget: Duration, time_left: Duration }
@@ -38,11 +55,13 @@ unique type Presence { name: Name } cleanup note_exit(name)
 
 fn note_exit(name: Name) { Journal.exit(name, Clock.monotonic()) }
 
+fn work_time(service: Service) -> Duration { 100ms * Int(service.tenths) }
+
 fn act(service: Service, budget: Duration) {
   _presence = Presence { name: service.name }
   time_left = tasks.deadline_left()
   Journal.start(Start { name: service.name, at: Clock.monotonic(), budget, time_left })
-  time = 100ms * Int(service.tenths)
+  time = work_time(service)
   woken = if service.behavior is :ignores_deadline {
     tasks.uncanceled(forever, () => tasks.sleep(time))
   } else {
@@ -64,14 +83,30 @@ fn register_all(edit hooks: Sequencer, services: [Service]) -> List<Service> {
   var accepted = List<Service>()
   for service in services {
     needs = service.needs.map(need => Text(need.name))
-    hooks.register(service.name.name, needs, budget => act(service, budget)) catch _ { continue }
+    name = service.name.name
+    {
+      if service.wish is none {
+        hooks.register(name, needs, budget => act(service, budget))
+      } else {
+        hooks.register_with(name, needs, service.terms(), budget => act(service, budget))
+      }
+    } catch _ {
+      continue
+    }
+
     accepted.push(service)
   }
 
   accepted
 }
 
-data Drain { accepted: List<Service>, began: MonotonicTime, took: Duration, report: Report }
+data Drain {
+  accepted: List<Service>,
+  began: MonotonicTime,
+  took: Duration,
+  report: Report,
+  plan: Plan,
+}
 
 fn drain(services: [Service], grace: Duration, cancel_after: Duration? = none) -> Drain {
   shutdown.scope((edit hooks) => {
@@ -89,8 +124,10 @@ fn drain(services: [Service], grace: Duration, cancel_after: Duration? = none) -
 fn register_and_drain(edit hooks: Sequencer, services: [Service], grace: Duration) -> Drain {
   accepted = register_all(edit hooks, services)
   began = Clock.monotonic()
+  plan = hooks.plan(grace)
   report = hooks.drain(grace)
-  Drain { accepted, began, took: Clock.monotonic() - began, report }
+  expect hooks.plan(grace) == plan
+  Drain { accepted, began, took: Clock.monotonic() - began, report, plan }
 }
 
 // A cancel from outside reaches the scope, but not the drain.
@@ -99,6 +136,10 @@ fn drain_uncanceled_after(delay: Duration, services: [Service], grace: Duration)
     _ = tasks.sleep(delay)
     register_and_drain(edit hooks, services, grace)
   }))
+}
+
+fn budget_of(report: Report, name: Str) -> Duration {
+  report.entries.first_where(entry => entry.name == name)?.budget else panic("it wasn't reported")
 }
 
 // These hold however the tasks are scheduled.
@@ -110,6 +151,7 @@ fn expect_rules(drained: Drain, grace: Duration) {
     outcome = report.outcome(service.name.name) else panic("a hook wasn't reported")
     expect starts.count(start => start.name == service.name) <= 1
     if outcome is :finished | :failed(_) { expect ends.has(service.name) }
+    if service.terms().cap is some(cap) { expect budget_of(report, service.name.name) <= cap }
 
     // Its dependencies wait until it has gone, or else for all of its budget.
     position = starts.find_where(start => start.name == service.name) else continue
@@ -136,16 +178,41 @@ fn expect_rules(drained: Drain, grace: Duration) {
   }
 }
 
-// The model, from the words of SPEC.md. Returns the report's entries by name, and the time taken.
-fn model(services: [Service], grace: Duration) -> (List<shutdown.Entry>, Duration) {
+// These hold when only the hooks' waits take time.
+fn expect_minimums_and_plan_kept(drained: Drain, grace: Duration) {
+  var left = grace
+  for wave in drained.report.entries.chunks_by(entry => entry.wave) {
+    now = drained.plan.entries.filter(planned => planned.wave == wave[0].wave)
+    later = drained.plan.entries.filter(planned => planned.wave > wave[0].wave)
+    expect now.all(planned => budget_of(drained.report, planned.name) >= planned.budget)
+
+    later_ms = later.sum(planned => planned.minimum.ms())
+    if now.sum(planned => planned.minimum.ms()) + later_ms <= left.ms() {
+      expect now.all(planned => budget_of(drained.report, planned.name) >= planned.minimum)
+      expect wave.sum(entry => entry.budget.ms()) + later_ms <= left.ms()
+    }
+
+    left -= wave.map(entry => entry.elapsed).max() else 0s
+  }
+}
+
+// The model, from the words of SPEC.md and the ticket about terms. Returns the report's entries by
+// name, and the time taken.
+fn model(
+  services: [Service],
+  grace: Duration,
+  time_of: fn(Service) -> Duration,
+) -> (List<shutdown.Entry>, Duration) {
   var left = copy services, entries = List<shutdown.Entry>(), now = 0s, wave = 0
   while not left.is_empty() {
     wave += 1
     ready = left.filter(service => not left.any(other => other.needs.has(service.name)))
-    budget = 1ms * ((grace - now).ms() / left.size)
+    shares = sharing_model.shares(left.map(service => service.ask()), (grace - now).ms())
     var longest = 0s
-    for service in ready {
-      time = 100ms * Int(service.tenths)
+    for position, service in left {
+      if not ready.has(service) { continue }
+      budget = 1ms * shares[position]
+      time = time_of(service)
       outcome: shutdown.Outcome = match service.behavior {
         _ if budget == 0s => :abandoned(:no_time)
         _ if time >= budget => :abandoned(:overran)
@@ -170,13 +237,31 @@ test "a drain keeps the rules, and agrees with a plain model" (services: Service
   sim.set_max_delay(0ms)
   sim.allow_panics(services.size)
   grace = 1ms * Int(grace_ms)
-  drained = drain(services, grace)
+  without_terms = services.map(service => Service { ..service, wish: none })
+  drained = drain(if each(true, false) { services } else { without_terms }, grace)
   expect_rules(drained, grace)
+  expect_minimums_and_plan_kept(drained, grace)
   expect drained.took <= grace
 
-  (entries, took) = model(drained.accepted, grace)
+  (entries, took) = model(drained.accepted, grace, work_time)
   expect drained.report.entries.sorted_by(entry => entry.name) == entries
   expect drained.took == took
+}
+
+test "the plan is what the model gives hooks that never end" (services: Services, grace_ms: u16) {
+  grace = 1ms * Int(grace_ms)
+  (accepted, plan) =
+    shutdown.scope((edit hooks) => (register_all(edit hooks, services), hooks.plan(grace)))
+
+  (entries, _) = model(accepted, grace, _ => forever)
+  expected = entries.sorted_by(entry => entry.wave).map(entry => {
+    service = accepted.first_where(each => each.name.name == entry.name) else panic("it's there")
+    minimum = service.terms().minimum
+    shutdown.PlanEntry { name: entry.name, wave: entry.wave, minimum, budget: entry.budget }
+  })
+
+  expect plan.entries == expected and Journal.all().starts.is_empty()
+  expect plan.fits() == not expected.any(entry => entry.budget < max(entry.minimum, 1ms))
 }
 
 test "the rules hold whenever the drain is canceled" (
@@ -190,7 +275,7 @@ test "the rules hold whenever the drain is canceled" (
   cancel_after = 100ms * Int(tenths)  // This often ties with the end of a hook.
   drained = drain(services, grace, cancel_after)
   expect_rules(drained, grace)
-  expect drained.took == min(model(drained.accepted, grace).1, cancel_after)
+  expect drained.took == min(model(drained.accepted, grace, work_time).1, cancel_after)
   expect Journal.all().starts.all(start => start.at <= drained.began + cancel_after)
 }
 
@@ -258,7 +343,7 @@ fn expect_ticks_late_by_at_most(limit: Duration) {
 
 test "the rules hold whatever the order of tasks, and whichever hooks are stopped" {
   sim.allow_panics(6)
-  services = [
+  plain = [
     Service { name: :a, needs: [:c, :d], tenths: 3, behavior: :returns },
     Service { name: :b, needs: [:c], tenths: 200, behavior: :ignores_deadline },
     Service { name: :c, needs: [:e], tenths: 200, behavior: :cleans_up_slowly },
@@ -267,6 +352,15 @@ test "the rules hold whatever the order of tasks, and whichever hooks are stoppe
     Service { name: :f, needs: [], tenths: 5, behavior: :returns },
   ]
 
+  with_terms = plain.map(service => {
+    number = u8(Int(service.name))
+    Service {
+      ..service,
+      wish: Wish { weight: 6 - number, minimum: number, headroom: 9 + 4 * number },
+    }
+  })
+
+  services = each(plain, with_terms)
   drained = simulate(() => drain(services, 12s))
   expect drained.accepted == services
   expect_rules(drained, 12s)
