@@ -45,8 +45,9 @@
   within one isn't promised.
 - The next wave starts as soon as every hook of this one has ended or been abandoned.
 - The grace is counted from the call of `drain`, and ends at the caller's deadline if that's sooner.
-  A negative grace counts as none. If the scope is canceled in the middle of an `uncanceled` drain,
-  the running hooks keep their budgets for up to 5 s, and later waves share what's left of that.
+  A negative grace counts as none, and a long one is shared out in full. If the scope is canceled in
+  the middle of an `uncanceled` drain, the running hooks keep their budgets for up to 5 s, and later
+  waves share what's left of that.
 - A hook's budget is timed from its own start. One that ends at or after its deadline has overrun,
   even if it did all its work, and so has one that returns or fails because the deadline cut it short.
 - A hook that fails within its budget has ended, and its dependencies go on to drain. One that

@@ -209,7 +209,7 @@ pub fn Sequencer.drain(edit self, grace: Duration) -> Report uses tasks, Clock {
   if @drained is some(earlier) { return earlier }
 
   began = Clock.monotonic()
-  grace_end = began + min(grace, tasks.deadline_left())
+  caller_deadline = runner.task_deadline()
   var entries = List<Entry>()
   waves = @order.waves()
   var pool = @pool(waves)
@@ -233,10 +233,13 @@ pub fn Sequencer.drain(edit self, grace: Duration) -> Report uses tasks, Clock {
       entries[j].name != entries[i].name and entries[j].wave <= entries[i].wave
     }
 
-    deadline = min(grace_end, @runner.deadline())
+    run_deadline = @runner.deadline()
     now = Clock.monotonic()
+    var remaining = grace - (now - began)
+    if caller_deadline is some(deadline) { remaining = min(remaining, deadline - now) }
+    if run_deadline is some(deadline) { remaining = min(remaining, deadline - now) }
     spec waiting = pool.waiting()
-    wave = tickets.issue(index + 1, names, pool.share_out(deadline - now))
+    wave = tickets.issue(index + 1, names, pool.share_out(remaining))
 
     // Whatever depends on a hook of this wave has had its ticket ended.
     spec is_in_turn = every ticket in wave, service in @order.services {
@@ -247,7 +250,7 @@ pub fn Sequencer.drain(edit self, grace: Duration) -> Report uses tasks, Clock {
 
     // The time is shared among just the hooks of this wave and the later ones.
     spec budgets = wave.map(ticket => ticket.budget)
-    spec is_shared_out = sharing.are_shares(budgets, waiting, max((deadline - now).ms(), 0))
+    spec is_shared_out = sharing.are_shares(budgets, waiting, max(remaining.ms(), 0))
 
     // The budgets fit in what's left of the caller's grace, unless the clock has gone backward.
     spec left_us = max(grace.micros() - (now - began).micros(), 0)

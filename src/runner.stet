@@ -21,15 +21,12 @@ type Ending = returned(Text?) | interrupted | stopped(tasks.StopReason)
 data Ended { ending: Ending, elapsed: Duration }
 
 // A run has no result, so it leaves one here. A hook's is under its name.
-type Mailbox {
-  letters: Map<Text, Ended> = Map(),
-  run_deadline: MonotonicTime = MonotonicTime.distant_future(),
-}
+type Mailbox { letters: Map<Text, Ended> = Map(), run_deadline: MonotonicTime? = none }
 
 fn Mailbox.post(edit self, name: Str, ended: Ended) { @letters[name] = ended }
 fn Mailbox.collect(edit self, name: Str) -> Ended? { @letters.swap_remove(name) }
-fn Mailbox.set_deadline(edit self, deadline: MonotonicTime) { @run_deadline = deadline }
-fn Mailbox.deadline(self) -> MonotonicTime { @run_deadline }
+fn Mailbox.set_deadline(edit self, deadline: MonotonicTime?) { @run_deadline = deadline }
+fn Mailbox.deadline(self) -> MonotonicTime? { @run_deadline }
 
 shared port Results = Mailbox { post, collect, set_deadline, deadline }
 
@@ -37,8 +34,8 @@ shared port Results = Mailbox { post, collect, set_deadline, deadline }
 pub type Runner {
   post: later fn(Str, Ended),
   collect: later fn(Str) -> Ended?,
-  set_deadline: later fn(MonotonicTime),
-  get_deadline: later fn() -> MonotonicTime,
+  set_deadline: later fn(MonotonicTime?),
+  get_deadline: later fn() -> MonotonicTime?,
 }
 
 // Calls `f`, and returns once it has returned and every hook that it started has ended.
@@ -53,11 +50,19 @@ pub fn scope<R: Owned, E>(f: scope fn(Runner) -> R fails E) -> R fails E {
   }
 }
 
+// This task's deadline, if it has one. Without one, the runtime says that there's a long time left,
+// but a grace can be longer still.
+pub fn task_deadline() -> MonotonicTime? {
+  now = Clock.monotonic()
+  left = tasks.deadline_left()
+  if left < forever { now + left } else { none }
+}
+
 // When the runtime will cut every hook short, whatever its budget. A package's runs only get 5 s
 // past a cancel or a deadline from outside their scope, and only a run can see that limit.
-pub fn Runner.deadline(self) -> MonotonicTime {
+pub fn Runner.deadline(self) -> MonotonicTime? {
   // If the runtime stops this run, the last reading stands.
-  _ = runs.try_start(() => @set_deadline(Clock.monotonic() + tasks.deadline_left())) catch _ {}
+  _ = runs.try_start(() => @set_deadline(task_deadline())) catch _ {}
   @get_deadline()
 }
 

@@ -118,6 +118,12 @@ test "a very long grace is shared exactly" {
   expect budgets_side_by_side(all_terms, 24h * 365) == [24h * 183, 24h * 182]
 }
 
+test "the drain gives what the plan shows, however long the grace" {
+  grace = each(forever, forever * 10, Duration.from_ms(Int.max_value()))
+  all_terms = [Terms { weight: 1000, minimum: 24h }, Terms { weight: 1000, minimum: 24h }]
+  expect budgets_side_by_side(all_terms, grace) == List.filled(2, (grace / 2).round_down(1ms))
+}
+
 test "minimums that don't fit share the grace, and a hook without one isn't started" {
   sim.set_max_delay(0ms)
   shutdown.scope((edit hooks) => {
