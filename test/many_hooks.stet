@@ -1,29 +1,68 @@
 // Drains far more hooks than a real program has, as one long chain and as one wide wave.
 
-import shutdown
+import shutdown { Terms }
 import tasks
 
 const hook_count = 5000
 
 data Unclean {}
+data TooSlow { took: Duration }
 
-fn register_and_drain(shape: Str, needs_of: fn(Int) -> List<Text>) {
+fn register_and_drain(
+  shape: Str,
+  grace: Duration,
+  needs_of: fn(Int) -> List<Text>,
+  terms_of: fn(Int) -> Terms?,
+) {
   needs = List.filled_by(hook_count, needs_of)
+  all_terms = List.filled_by(hook_count, terms_of)
   shutdown.scope((edit hooks) => {
     began = Clock.monotonic()
     for i in 0..hook_count {
-      hooks.register("hook {i}", needs[i], _ => { _ = tasks.sleep(0s) })
+      if all_terms[i] is some(terms) {
+        hooks.register_with("hook {i}", needs[i], terms, _ => { _ = tasks.sleep(0s) })
+      } else {
+        hooks.register("hook {i}", needs[i], _ => { _ = tasks.sleep(0s) })
+      }
     }
 
     registered = Clock.monotonic()
-    report = hooks.drain(10h)
-    drained = Clock.monotonic()
-    Console.print("{shape}: registered in {registered - began}, drained in {drained - registered}")
+    plan = hooks.plan(grace)
+    planned = Clock.monotonic()
+    report = hooks.drain(grace)
+    took = Clock.monotonic() - planned
+    Console.print(
+      "{shape}: registered in {registered - began}, planned in {planned - registered}, drained in {took}"
+    )
+
+    if plan.entries.size != hook_count or not plan.fits() { fail Unclean {} }
     if report.entries.size != hook_count or not report.is_clean() { fail Unclean {} }
+    if took >= 1s { fail TooSlow { took } }
   })
 }
 
+fn chain(i: Int) -> List<Text> {
+  if i == 0 { [] } else { ["hook {i - 1}"] }
+}
+
+fn wave(i: Int) -> List<Text> {
+  if i == 0 { [] } else { ["hook 0"] }
+}
+
+// Some of these reach their caps, which leads others to.
+fn mixed_terms(i: Int) -> Terms? {
+  Terms { weight: 1 + i * 37 % 1000, minimum: 2s + 1ms * (i % 700), cap: 3s + 3ms * i }
+}
+
+// The slowest to share. Every hook is capped, and the first to drain has the lowest cap.
+fn falling_caps(i: Int) -> Terms? { Terms { weight: 1000, minimum: 24h, cap: 25h - 1ms * i } }
+
 fn main() {
-  register_and_drain("chain", i => if i == 0 { [] } else { ["hook {i - 1}"] })
-  register_and_drain("wave", i => if i == 0 { [] } else { ["hook 0"] })
+  longest = Duration.from_ms(Int.max_value())
+  register_and_drain("chain", 10h, chain, _ => none)
+  register_and_drain("wave", 10h, wave, _ => none)
+  register_and_drain("chain with mixed terms", 10h, chain, mixed_terms)
+  register_and_drain("wave with mixed terms", 10h, wave, mixed_terms)
+  register_and_drain("chain of caps", longest, chain, falling_caps)
+  register_and_drain("chain with the longest grace", longest, chain, _ => Terms { weight: 1000 })
 }
