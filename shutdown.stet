@@ -172,15 +172,21 @@ pub fn Sequencer.register_with<E: Shown>(
 
 fn Sequencer.demand_of(self, name: Str) -> Demand { @demands.get(name) else Demand {} }
 
-fn Sequencer.pool(self, waves: [List<Text>]) -> Pool {
-  Pool.new(waves.map(names => names.map(name => @demand_of(name))))
+fn Sequencer.demands_of(self, waves: [List<Text>]) -> List<List<Demand>> {
+  claim result.size == waves.size
+  claim every number, names in waves {
+    result[number].size == names.size
+      and every i, name in names { result[number][i] == @demand_of(name) }
+  }
+
+  waves.map(names => names.map(name => @demand_of(name)))
 }
 
 // The budgets that `drain(grace)` would give, if every hook used all of its own. It runs nothing,
 // and is the same after the drain. Check that it `fits()` once the program has started.
 pub fn Sequencer.plan(self, grace: Duration) -> Plan uses nothing {
   waves = @order.waves()
-  plan.make(waves, @pool(waves), grace)
+  plan.make(waves, @demands_of(waves), grace)
 }
 
 // The names that some hook depends on, but that haven't been registered. Check this once the
@@ -199,7 +205,7 @@ pub fn Sequencer.drain(edit self, grace: Duration) -> Report uses tasks, Clock {
   claim if old @drained is some(earlier) { result == earlier and identical(self, old self) }
   claim result.unknown_dependencies == @order.unknown_needs()
 
-  // The report's waves are the plan's, counted from 1.
+  // The report's waves are the order's, counted from 1.
   claim if old @drained is none {
     every entry in result.entries {
       1 <= entry.wave <= @order.waves().size and @order.waves()[entry.wave - 1].has(entry.name)
@@ -212,8 +218,10 @@ pub fn Sequencer.drain(edit self, grace: Duration) -> Report uses tasks, Clock {
   caller_deadline = runner.task_deadline()
   var entries = List<Entry>()
   waves = @order.waves()
-  var pool = @pool(waves)
+  demands = @demands_of(waves)
+  var pool = Pool.new(demands)
   for index, names in waves {
+    invariant pool.waves == demands and pool.next == index
     invariant entries.size == waves[..index].sum(wave => wave.size)
     invariant @hooks.size + entries.size == @order.services.size
     invariant every name: Text {
@@ -238,8 +246,8 @@ pub fn Sequencer.drain(edit self, grace: Duration) -> Report uses tasks, Clock {
     var remaining = grace - (now - began)
     if caller_deadline is some(deadline) { remaining = min(remaining, deadline - now) }
     if run_deadline is some(deadline) { remaining = min(remaining, deadline - now) }
-    spec waiting = pool.waiting()
-    wave = tickets.issue(index + 1, names, pool.share_out(remaining))
+    budgets = pool.share_out(remaining)
+    wave = tickets.issue(index + 1, names, budgets)
 
     // Whatever depends on a hook of this wave has had its ticket ended.
     spec is_in_turn = every ticket in wave, service in @order.services {
@@ -248,14 +256,23 @@ pub fn Sequencer.drain(edit self, grace: Duration) -> Report uses tasks, Clock {
       }
     }
 
-    // The time is shared among just the hooks of this wave and the later ones.
-    spec budgets = wave.map(ticket => ticket.budget)
-    spec is_shared_out = sharing.are_shares(budgets, waiting, max(remaining.ms(), 0))
+    // The time is shared among just the hooks of this wave and the later ones, by their terms.
+    spec own = demands[index]
+    spec later = sharing.joined(demands[index + 1..])
+    spec is_shared_out = wave.map(ticket => ticket.budget) == budgets
+      and sharing.are_shares(budgets, own + later, max(remaining.ms(), 0))
+      and sharing.are_safe(budgets, own, later, max(remaining.ms(), 0))
 
     // The budgets fit in what's left of the caller's grace, unless the clock has gone backward.
     spec left_us = max(grace.micros() - (now - began).micros(), 0)
     spec is_in_grace = now < began or wave.sum(ticket => ticket.budget.ms()) <= left_us / 1000
 
+    prove wave.map(ticket => ticket.budget) == budgets
+    prove wave.map(ticket => ticket.budget.ms()) == budgets.map(budget => budget.ms())
+    prove wave.sum(ticket => ticket.budget.ms()) == budgets.sum(budget => budget.ms())
+    prove is_in_turn
+    prove is_shared_out
+    prove is_in_grace
     holds(proof_only(is_in_turn and is_shared_out and is_in_grace))
     entries.append(@runner.run_wave(wave, edit @hooks))
   }

@@ -1,6 +1,7 @@
 // The budgets that the hooks would get, if each of them used all of its own.
 
 import ./sharing { Pool }
+import ./terms { Demand }
 
 // Waves count from 1, as in a report.
 pub data PlanEntry { name: Text, wave: Int, minimum: Duration, budget: Duration }
@@ -26,13 +27,17 @@ Plan is Shown {
   fn text(self) -> Text { @entries.map(entry => "{entry}").join("\n") }
 }
 
-// `waves` has the names of the pool's hooks.
-pub fn make(waves: [List<Text>], take pool: Pool, grace: Duration) -> Plan {
-  var entries = List<PlanEntry>(), remaining = grace
+// `demands` has the terms of each name in `waves`.
+pub fn make(waves: [List<Text>], demands: [List<Demand>], grace: Duration) -> Plan {
+  proved require demands.size == waves.size
+
+  var entries = List<PlanEntry>(), pool = Pool.new(demands), remaining = grace
   for index, names in waves {
+    invariant pool.waves.size == waves.size and pool.next == index
+
     budgets = pool.share_out(remaining)
     for at, name in names {
-      minimum = Duration.from_ms(pool.waves[index][at].minimum_ms)
+      minimum = Duration.from_ms(demands[index][at].minimum_ms)
       entries.push(PlanEntry { name, wave: index + 1, minimum, budget: budgets[at] })
     }
 

@@ -133,12 +133,24 @@ pub fn Runner.run_wave(
 
   // Waiting for one hook mustn't take the wave past another's deadline.
   launched.sort_by(((ticket, launch)) => launch.deadline(ticket.budget))
-  spec due = launched
+  @settle_each(launched)
+}
+
+fn Runner.settle_each(self, take launched: List<(Ticket, Launch)>) -> List<Entry> {
+  proved require every (ticket, launch) in launched {
+    (launch is :given_up(:no_time)) == (ticket.budget == 0s)
+  }
+
+  claim result.size == (old launched).size
+  claim every i, entry in result {
+    (old launched)[i].0.is_ended_by(entry) and entry.agrees_with_budget()
+  }
+
   var entries = List<Entry>()
   for at, (ticket, launch) in take launched {
     invariant entries.size == at
     invariant every i, entry in entries {
-      due[i].0.is_ended_by(entry) and entry.agrees_with_budget()
+      (old launched)[i].0.is_ended_by(entry) and entry.agrees_with_budget()
     }
 
     entries.push(match launch {
