@@ -47,6 +47,7 @@ spec fn Rate.open_weight(self, demand: Demand) -> Int {
 
 // Whether `budgets` are the shares of the first of `demands`, when they all share `left_ms`.
 pub spec fn are_shares(budgets: [Duration], demands: [Demand], left_ms: Int) -> Bool {
+  opaque
   budgets.size <= demands.size and any rate: Rate {
     rate.is_right_for(demands, left_ms)
       and every i, budget in budgets { budget.micros() == 1000 * rate.exact_share(demands[i]) }
