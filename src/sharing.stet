@@ -56,6 +56,7 @@ pub spec fn are_shares(budgets: [Duration], demands: [Demand], left_ms: Int) -> 
 
 // What mustn't go wrong with a wave's budgets, however they were worked out.
 pub spec fn are_safe(budgets: [Duration], wave: [Demand], later: [Demand], left_ms: Int) -> Bool {
+  opaque
   total_ms = budgets.sum(budget => budget.ms())
   budgets.size == wave.size
     and total_ms <= left_ms
@@ -147,6 +148,7 @@ pub type Pool {
 pub spec fn joined(waves: [List<Demand>]) -> [Demand] { waves.flat_map(wave => wave) }
 
 spec fn is_in_filling_order(demands: [Demand]) -> Bool {
+  opaque
   every i in 0..demands.size, j in 0..i { not demands[i].fills_before(demands[j]) }
 }
 
@@ -174,6 +176,7 @@ pub fn Pool.share_out(edit self, remaining: Duration) -> List<Duration> {
   claim result.size == wave.size
   claim are_shares(result, wave + later, left_ms)
   claim are_safe(result, wave, later, left_ms)
+  claim result.sum(budget => budget.ms()) <= left_ms
 
   // A wave that starts after the grace has ended has nothing to share.
   rate = @rate(max(remaining.ms(), 0))
