@@ -1,17 +1,19 @@
 # shutdown
 A Stet package that drains a program's services before the program is killed. Each service registers
 a hook, with the names of the services that it depends on. At shutdown the hooks run in waves,
-dependents first, each within its share of the grace. One that overruns is abandoned and reported,
-and the rest still drain.
+dependents first, each within its share of the grace. A hook can say how much time it needs. One
+that overruns is abandoned and reported, and the rest still drain.
 
 ## Using it
 Add the package with `stet add DIR acme/shutdown`, using any scope in place of `acme`, and write
 `may use Clock, tasks` below its entry in package.stet.
 
 ```stet
-import acme/shutdown
+import acme/shutdown { Terms }
 import net { Signal }
 import tasks
+
+const grace = 25s  // Leave a margin: this process is killed after 30 s.
 
 fn finish_jobs(budget: Duration) {
   Console.print("the jobs have {budget} to finish")
@@ -21,11 +23,16 @@ fn finish_jobs(budget: Duration) {
 fn main() -> u8 {
   shutdown.scope((edit hooks) => {
     hooks.register("web", ["jobs", "database"], _ => Console.print("no more requests"))
-    hooks.register("jobs", ["database"], finish_jobs)
-    hooks.register("database", [], _ => Console.print("the pool is closed"))
+    hooks.register_with("jobs", ["database"], Terms { minimum: 8s, weight: 3 }, finish_jobs)
+    hooks.register_with("database", [], Terms { cap: 1s }, _ => Console.print("the pool is closed"))
+
+    // Find out now, and not at shutdown, if the grace is too short.
+    plan = hooks.plan(grace)
+    Console.print("{plan}")
+    if not plan.fits() { return 2 }
 
     _ = Signal.wait_for_term()
-    report = hooks.drain(25s)  // Leave a margin: this process is killed after 30 s.
+    report = hooks.drain(grace)
     Console.print("{report}")
     if report.is_clean() { 0 } else { 1 }
   })
@@ -39,16 +46,47 @@ Build it with `stet build demo/main.stet -o tmp/demo`, run `tmp/demo`, and press
 |-|-|
 | `scope(f)` | Calls `f` with an empty sequencer. Hooks last only as long as this call. |
 | `hooks.register(name, depends_on, hook)` | Stores a hook, which is given its budget and may wait, do I/O, and fail with anything printable. Services can register in any order. It fails with `Refusal.cycle(path)`, `Refusal.duplicate(name)` or `AlreadyDrained`, and then changes nothing. |
+| `hooks.register_with(name, depends_on, terms, hook)` | The same, with `Terms`. It can also fail with `BadTerm { name, term }`, which is checked after a late call and a taken name, and before a cycle. |
+| `hooks.plan(grace)` | Returns the `Plan` for that grace. It runs nothing, and is the same after the drain. |
+| `plan.entries` | Each hook's `name`, `wave`, `minimum` and `budget`, by wave and then by name. |
+| `plan.fits()` | Says whether no budget is zero or below its minimum. |
 | `hooks.unknown_dependencies()` | Lists the dependencies that nobody has registered. Check it at startup to catch a misspelling. |
 | `hooks.drain(grace)` | Runs the hooks, and returns a `Report`. A second call only returns that report again. |
 | `report.entries` | Each hook's `name`, `wave`, `budget`, `elapsed` and `outcome`, which is `:finished`, `:failed(message)` or `:abandoned(reason)`. |
 | `report.outcome(name)` | One hook's outcome. |
 | `report.is_clean()` | Says whether every hook finished and every dependency was known. |
 
-A wave's hooks run side by side. Each one's budget is the grace that remains, divided by the number
-of hooks in this wave and the later ones, rounded down to a millisecond. Time that a wave doesn't use
-goes to the later ones. With 30 s and the three hooks above, web gets 10 s. If it takes 2 s, jobs
-gets 14 s.
+### How the grace is shared
+`Terms` may give any of these. Times are first rounded down to a millisecond.
+
+| Term | Allowed | Default |
+|-|-|-|
+| `weight` | 1 to 1,000 | 1 |
+| `minimum` | zero to one day | zero |
+| `cap` | at least 1 ms, and at least the minimum | none |
+
+As each wave starts, the grace that remains is shared among its hooks and those of the later waves.
+1. If their minimums add up to more than remains, it's shared in proportion to the minimums alone.
+   A hook with no minimum then gets nothing.
+2. Otherwise each gets its minimum, and the rest is shared by weight.
+3. A hook whose share would pass its cap gets its cap, and what's left is shared afresh.
+4. Each share is rounded down to a millisecond. A hook that gets zero isn't started.
+
+So without terms, the shares are equal. A wave's hooks run side by side, and each is abandoned at
+its own deadline. Time that a wave doesn't use goes to the later ones.
+
+The plan supposes that every hook uses its whole budget, so that each wave lasts as long as its
+largest. The program above prints this one. If web then takes 2 s, jobs gets 22 s.
+
+```
+wave 1: web (4000 ms)
+wave 2: jobs (20000 ms)
+wave 3: database (1000 ms)
+```
+
+**Real delays can make a budget smaller than planned,** so leave a margin. They include the
+sequencer's own time, a busy machine, and a hook that holds the core, even within its budget, since
+its neighbors start late. Nor does the plan know of a deadline that would shorten the drain.
 
 ### Things to know
 - **Provide the ports that hooks use outside `scope`.** A hook can't change what it captures, so it
@@ -79,23 +117,29 @@ gets 14 s.
   hooks, the first can take it all, and the second is reported as `:no_time`. A cleanup that
   calls `tasks.yield_now()` as it goes lets the others drain.
 - Registering takes time in proportion to the hooks and dependencies so far. A chain of 5,000 took
-  about a second to register, and under 40 ms to drain.
+  about a second to register. It drained in about 30 ms, or up to about 100 ms with terms.
 
 ## How it's checked
 **Proved,** for any services, any grace and any readings of the clock, of calls that return:
 - The registered services never form a cycle. A hook is refused only if the drain has happened, its
-  name is taken, or it closes a real cycle, which the refusal spells out. A refusal changes nothing.
-- Registering stores a hook under its name, with just the dependencies given, and touches no other.
-  Until the drain, every service has a hook and every hook has a service.
+  name is taken, a term is out of range, or it closes a real cycle, and for the first of those that
+  applies. The refusal names the term or spells out the cycle, and changes nothing.
+- Registering stores a hook under its name, with just the dependencies and terms given, and touches
+  no other. Until the drain, every service has a hook and every hook has a service.
 - Each service is in exactly one wave, which is the earliest that follows all its dependents'. No
   wave is empty.
 - A drain gives each hook exactly one turn, and always finds the hook whose turn it is. Afterward no
   hooks are left, and a second drain changes nothing and returns the same report.
 - A wave's turn comes only once every hook that depends on one of its own has been entered in the
   report, as finished, failed or abandoned.
-- A wave's budgets are equal shares, in whole milliseconds, among its hooks and all those of later
-  waves. They never sum past what's left of the grace by the clock's reading as the wave begins,
+- A wave's budgets are the shares that the four steps above end with, among its hooks and all those
+  of later waves. Without terms, they're equal.
+- No budget passes its cap. If the minimums fit in the time that's being shared, each hook in the
+  wave gets at least its own, and the wave leaves enough for the later ones'.
+- A wave's budgets never sum past what's left of the grace by the clock's reading as the wave begins,
   given that the monotonic clock doesn't go backward.
+- With more time to share, no hook gets less, and none leaves less after using its whole budget.
+  That's why a drain without delays keeps up with its plan, but the plan itself is only tested.
 - The report has exactly one entry for each hook, with its wave, after its dependents' entries. A
   hook whose measured time reaches its budget is reported as abandoned. It's `:no_time` if and only
   if its budget was zero.
@@ -104,25 +148,27 @@ gets 14 s.
 - The report's unknown dependencies are exactly the names that are depended on but not registered,
   each once.
 
-`register` is generic, so its proof is for the hooks of this repository's programs. It never calls
-the hook that it's given.
+`register` and `register_with` are generic, so their proofs are for the hooks of this repository's
+programs. They never call the hook that they're given.
 
 **Checked by the compiler:** each hook's ticket ends exactly once, as finished or abandoned. A
-stored hook can't be copied, and starting it uses it up.
+stored hook can't be copied, and starting it uses it up. Asking for the plan changes nothing, and
+can't run a hook or read the clock.
 
 **Only tested:** what happens inside a turn, since no proof sees into a stored hook or the run that
 it's started in. That covers:
 - that the turn calls the code that was registered, once, with its budget
 - that a hook is only entered in the report once it has really ended or been given up on
-- measuring its time, noticing that it was interrupted, stopping it, and the reason that's reported
+- measuring its time, noticing that it was interrupted, stopping it at its own deadline, and the
+  reason that's reported
 - that the others still drain after one overruns, fails or crashes, within the limits given above
 
 So are that the whole grace is shared out unless a deadline is sooner, that a hook really has all of
-its budget, what a cancel does, `unknown_dependencies()`, and the report's text, `outcome` and
-`is_clean`.
+its budget, what a cancel does, `unknown_dependencies()`, the report's text, `outcome` and
+`is_clean`, and the plan's entries, text and `fits`.
 
-Generated programs are compared with a plain model and canceled at generated times, and one is
-simulated with reordered tasks and killed hooks. Those tests are run again from an app that imports
-the package, since the runtime treats a package's code differently. Scripts run real programs whose
-hooks hang, spin, panic, use several cores, roll back and compute in their cleanups, and send some
-of them SIGTERM.
+Generated programs, with terms and without, are compared with a plain model and with their plans,
+and canceled at generated times. One is simulated with reordered tasks and killed hooks. Those tests
+are run again from an app that imports the package, since the runtime treats a package's code
+differently. Scripts run real programs whose hooks hang, spin, panic, use several cores, roll back
+and compute in their cleanups, and send some of them SIGTERM. Another times 5,000 hooks with terms.
