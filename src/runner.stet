@@ -91,9 +91,8 @@ pub fn Runner.run_wave(
 
   // There's one entry for each ticket, in any order.
   claim result.size == (old tickets).size
-  claim every entry in result { entry.agrees_with_budget() }
   claim every entry in result {
-    any ticket in old tickets { ticket.is_ended_by(entry) }
+    entry.agrees_with_budget() and any ticket in old tickets { ticket.is_ended_by(entry) }
   }
 
   claim every ticket in old tickets {
