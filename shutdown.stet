@@ -274,16 +274,7 @@ pub fn Sequencer.drain(edit self, grace: Duration) -> Report uses tasks, Clock {
     prove is_shared_out
     prove is_in_grace
     holds(proof_only(is_in_turn and is_shared_out and is_in_grace))
-    ended = @runner.run_wave(wave, edit @hooks)
-
-    // These keep the prover from looking inside `run_wave`, which is slow.
-    prove every entry in ended { entry.agrees_with_budget() }
-    prove every entry in ended { entry.wave == index + 1 and names.has(entry.name) }
-    prove every name in names {
-      any entry in ended { entry.name == name }
-    }
-
-    entries.append(ended)
+    entries.append(@runner.run_wave(wave, edit @hooks))
   }
 
   drained = Report { entries, unknown_dependencies: @order.unknown_needs() }

@@ -68,13 +68,17 @@ pub fn Runner.deadline(self) -> MonotonicTime? {
 
 type Started { run: runs.Run, at: MonotonicTime }
 
-// How a hook's turn began.
-type Launch = running(Started) | given_up(Reason)
+// How far a hook's turn has got. One that was given up on has the time that it had run for.
+type Turn = running(Started) | ended(Ended) | given_up(Duration, Reason)
 
-fn Launch.deadline(self, budget: Duration) -> MonotonicTime {
-  match self {
-    :running(started) => started.at + budget
-    :given_up(_) => MonotonicTime.distant_future()
+fn Turn.deadline(self, budget: Duration) -> MonotonicTime {
+  if self is :running(started) { started.at + budget } else { MonotonicTime.distant_future() }
+}
+
+// Only a hook with no budget is said to have had no time.
+spec fn agree_with_budgets(turns: [Turn], tickets: [Ticket]) -> Bool {
+  every i, turn in turns {
+    i < tickets.size and (turn is :given_up(_, :no_time)) == (tickets[i].budget == 0s)
   }
 }
 
@@ -89,17 +93,10 @@ pub fn Runner.run_wave(
     hooks.has(tickets[i].name) and every j in 0..i { tickets[j].name != tickets[i].name }
   }
 
-  // There's one entry for each ticket, in any order.
   claim result.size == (old tickets).size
-  claim every entry in result {
-    entry.agrees_with_budget() and any ticket in old tickets { ticket.is_ended_by(entry) }
+  claim every i, entry in result {
+    (old tickets)[i].is_ended_by(entry) and entry.agrees_with_budget()
   }
-
-  claim every ticket in old tickets {
-    any entry in result { ticket.is_ended_by(entry) }
-  }
-
-  claim every i in 0..result.size, j in 0..i { result[j].name != result[i].name }
 
   // Just these hooks are used up.
   claim hooks.size == (old hooks).size - result.size
@@ -108,57 +105,61 @@ pub fn Runner.run_wave(
       == ((old hooks).has(name) and every ticket in old tickets { ticket.name != name })
   }
 
-  var launched = List<(Ticket, Launch)>()
-  for at, ticket in take tickets {
-    invariant launched.size == at
-    invariant every i in 0..at { identical(launched[i].0, (old tickets)[i]) }
-    invariant every i in 0..at {
-      (launched[i].1 is :given_up(:no_time)) == ((old tickets)[i].budget == 0s)
-    }
-
+  var turns = List<Turn>()
+  for at, ticket in tickets {
+    invariant turns.size == at and agree_with_budgets(turns, tickets)
     invariant hooks.size == (old hooks).size - at
     invariant every name: Text {
-      hooks.has(name)
-        == ((old hooks).has(name) and every i in 0..at { (old tickets)[i].name != name })
+      hooks.has(name) == ((old hooks).has(name) and every i in 0..at { tickets[i].name != name })
     }
 
-    launch = @launch(ticket, take_hook(edit hooks, ticket.name))
-    launched.push((ticket, launch))
+    turns.push(@launch(ticket, take_hook(edit hooks, ticket.name)))
 
     // Starting a run isn't a wait, so without this the hooks' first steps would add up to one long
     // computation. The next launch notices a cancel.
     _ = tasks.yield_now()
   }
 
-  // Waiting for one hook mustn't take the wave past another's deadline.
-  launched.sort_by(((ticket, launch)) => launch.deadline(ticket.budget))
-  @settle_each(launched)
-}
-
-fn Runner.settle_each(self, take launched: List<(Ticket, Launch)>) -> List<Entry> {
-  proved require every (ticket, launch) in launched {
-    (launch is :given_up(:no_time)) == (ticket.budget == 0s)
-  }
-
-  claim result.size == (old launched).size
-  claim every i, entry in result {
-    (old launched)[i].0.is_ended_by(entry) and entry.agrees_with_budget()
-  }
+  @settle_each(edit turns, tickets)
 
   var entries = List<Entry>()
-  for at, (ticket, launch) in take launched {
+  for at, ticket in take tickets {
     invariant entries.size == at
     invariant every i, entry in entries {
-      (old launched)[i].0.is_ended_by(entry) and entry.agrees_with_budget()
+      (old tickets)[i].is_ended_by(entry) and entry.agrees_with_budget()
     }
 
-    entries.push(match launch {
-      :running(started) => @settle(ticket, started)
-      :given_up(reason) => ticket.abandon(0s, reason)
-    })
+    entries.push(close(ticket, turns[at]))
   }
 
   entries
+}
+
+// Waits for the running hooks in the order of their deadlines, so that waiting for one never takes
+// the wave past another's.
+fn Runner.settle_each(self, edit turns: List<Turn>, tickets: [Ticket]) {
+  proved require turns.size == tickets.size, agree_with_budgets(turns, tickets)
+  claim turns.size == tickets.size, agree_with_budgets(turns, tickets)
+
+  positions =
+    List.filled_by(turns.size, i => i).sorted_by(i => turns[i].deadline(tickets[i].budget))
+  for at in positions {
+    invariant turns.size == tickets.size and agree_with_budgets(turns, tickets)
+
+    if turns[at] is :running(started) { turns[at] = @settle(tickets[at], started) }
+  }
+}
+
+// Ends a ticket one way or the other.
+fn close(take ticket: Ticket, turn: Turn) -> Entry {
+  proved require (turn is :given_up(_, :no_time)) == (ticket.budget == 0s)
+  claim (old ticket).is_ended_by(result) and result.agrees_with_budget()
+
+  match turn {
+    :ended(ended) => judge(ticket, ended)
+    :given_up(elapsed, reason) => ticket.abandon(elapsed, reason)
+    :running(_) => panic("every hook has been settled")
+  }
 }
 
 fn take_hook(edit hooks: Map<Text, Hook>, name: Str) -> Hook {
@@ -168,12 +169,12 @@ fn take_hook(edit hooks: Map<Text, Hook>, name: Str) -> Hook {
   hooks.swap_remove(name) else never
 }
 
-fn Runner.launch(self, ticket: Ticket, take hook: Hook) -> Launch {
-  claim result is not :given_up(:crashed)
+fn Runner.launch(self, ticket: Ticket, take hook: Hook) -> Turn {
+  claim result is not :given_up(_, :crashed)
 
-  if ticket.budget == 0s { return :given_up(:no_time) }
-  if tasks.is_canceled() { return :given_up(:canceled) }
-  :running(@start(ticket.name, hook, ticket.budget) else return :given_up(:preempted))
+  if ticket.budget == 0s { return :given_up(0s, :no_time) }
+  if tasks.is_canceled() { return :given_up(0s, :canceled) }
+  :running(@start(ticket.name, hook, ticket.budget) else return :given_up(0s, :preempted))
 }
 
 // Returns none if the run was killed before its first wait. `attempt` contains the hook's own
@@ -185,13 +186,12 @@ fn Runner.start(self, name: Str, take hook: Hook, budget: Duration) -> Started? 
   Started { run, at }
 }
 
-// Waits for a hook until its budget is spent, and then ends its ticket one way or the other.
-fn Runner.settle(self, take ticket: Ticket, started: Started) -> Entry {
+// Waits for a hook until its budget is spent, and then gives up on it if it hasn't ended.
+fn Runner.settle(self, ticket: Ticket, started: Started) -> Turn {
   // However this wait ends, it's the mailbox that says whether the hook has.
   time_left = ticket.budget - (Clock.monotonic() - started.at)
   tasks.limit_waits(time_left, () => started.run.wait()) catch _ {}
-  ended = @collect(ticket.name) else return give_up(ticket, started)
-  judge(ticket, ended)
+  :ended(@collect(ticket.name) else return give_up(ticket, started))
 }
 
 // Ends the ticket of a hook that has left a result.
@@ -218,8 +218,8 @@ fn judge(take ticket: Ticket, ended: Ended) -> Entry {
 }
 
 // Stops a run that has left no result, and says why there's none.
-fn give_up(take ticket: Ticket, started: Started) -> Entry {
-  claim result.outcome is not :abandoned(:crashed)  // A hook's own crash leaves a result.
+fn give_up(ticket: Ticket, started: Started) -> Turn {
+  claim result is not :given_up(_, :crashed)  // A hook's own crash leaves a result.
 
   elapsed = Clock.monotonic() - started.at
   reason: Reason = if not started.run.is_running() {
@@ -231,7 +231,7 @@ fn give_up(take ticket: Ticket, started: Started) -> Entry {
   }
 
   started.run.stop()
-  ticket.abandon(elapsed, reason)
+  :given_up(elapsed, reason)
 }
 
 // Calls a hook under its deadline, where a panic or an endless loop ends that hook alone.

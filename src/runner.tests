@@ -127,6 +127,7 @@ test "each hook is abandoned at its own deadline, whichever was started first" {
     hooks["slow"] = Hook.new(_ => work_for(700ms))
     hooks["deaf"] = Hook.new(_ => tasks.uncanceled(forever, () => work_for(500ms)))
     entries = runner.run_wave(issue(1, names.map(name => Text(name)), budgets), edit hooks)
+    expect entries.map(entry => entry.name) == names.map(name => Text(name))
     expect entries.map(entry => (entry.name, entry.elapsed, entry.outcome)).sorted_by(row => row.1)
       == [("deaf", 50ms, Outcome.abandoned(:overran)), ("slow", 700ms, :finished)]
   })
