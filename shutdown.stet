@@ -241,6 +241,13 @@ pub fn Sequencer.drain(edit self, grace: Duration) -> Report uses tasks, Clock {
       entries[j].name != entries[i].name and entries[j].wave <= entries[i].wave
     }
 
+    // This wave's dependents are all in earlier ones.
+    prove every name in names, service in @order.services {
+      if service.needs.has(name) {
+        any number in 0..index { waves[number].has(service.name) }
+      }
+    }
+
     run_deadline = @runner.deadline()
     now = Clock.monotonic()
     var remaining = grace - (now - began)
