@@ -190,7 +190,11 @@ pub fn Pool.share_out(edit self, remaining: Duration) -> List<Duration> {
 
   proof budgets_are_safe(budgets, rate, wave, later, left_ms)
 
+  spec before = @in_filling_order
   remove_each(edit @in_filling_order, @waves[@next], proof_only(later))
+
+  // The totals lose just this wave's part.
+  proof totals_split(before, wave, later, @in_filling_order)
   @minimums_ms -= @waves[@next].sum(demand => demand.minimum_ms)
   @weight -= @waves[@next].sum(demand => demand.weight)
   @next += 1

@@ -448,3 +448,15 @@ proof fn shares_differ_by_at_most(
     }
   }
 }
+
+proof fn totals_split(before: [Demand], wave: [Demand], later: [Demand], after: [Demand]) {
+  require is_permutation(before, wave + later), is_permutation(after, later)
+  claim minimums_of(before) == minimums_of(wave) + minimums_of(after)
+  claim before.sum(demand => demand.weight)
+    == wave.sum(demand => demand.weight) + after.sum(demand => demand.weight)
+
+  permutation_sum(before, wave + later, demand => demand.minimum_ms)
+  permutation_sum(before, wave + later, demand => demand.weight)
+  permutation_sum(after, later, demand => demand.minimum_ms)
+  permutation_sum(after, later, demand => demand.weight)
+}
