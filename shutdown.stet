@@ -242,11 +242,7 @@ pub fn Sequencer.drain(edit self, grace: Duration) -> Report uses tasks, Clock {
     }
 
     // This wave's dependents are all in earlier ones.
-    prove every name in names, service in @order.services {
-      if service.needs.has(name) {
-        any number in 0..index { waves[number].has(service.name) }
-      }
-    }
+    proof dependents_are_earlier(@order.services, waves, index)
 
     run_deadline = @runner.deadline()
     now = Clock.monotonic()
@@ -292,4 +288,27 @@ pub fn Sequencer.drain(edit self, grace: Duration) -> Report uses tasks, Clock {
 // Claims `fact` at the line of the call. A `claim before` isn't proved in code that starts runs.
 fn holds(fact: ProofOnly<Bool>) {
   proved require fact
+}
+
+proof fn dependents_are_earlier(services: [Service], waves: [List<Text>], index: Int) {
+  require 0 <= index < waves.size
+  require every service in services {
+    any wave in waves { wave.has(service.name) }
+  }
+
+  require every first in 0..waves.size, second in 0..waves.size {
+    every dependent in waves[first], dependency in waves[second] {
+      if order.depends_on(services, dependent, dependency) { first < second }
+    }
+  }
+
+  claim every name in waves[index], service in services {
+    if service.needs.has(name) {
+      any number in 0..index { waves[number].has(service.name) }
+    }
+  }
+
+  prove every name in waves[index], service in services {
+    if service.needs.has(name) { order.depends_on(services, service.name, name) }
+  }
 }
