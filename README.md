@@ -153,7 +153,7 @@ programs. They never call the hook that they're given.
 
 **Checked by the compiler:** each hook's ticket ends exactly once, as finished or abandoned. A
 stored hook can't be copied, and starting it uses it up. Asking for the plan changes nothing, and
-can't run a hook or read the clock.
+uses no port, not even the clock.
 
 **Only tested:** what happens inside a turn, since no proof sees into a stored hook or the run that
 it's started in. That covers:

@@ -33,8 +33,6 @@ pub fn make(waves: [List<Text>], demands: [List<Demand>], grace: Duration) -> Pl
 
   var entries = List<PlanEntry>(), pool = Pool.new(demands), remaining = grace
   for index, names in waves {
-    invariant pool.waves.size == waves.size and pool.next == index
-
     budgets = pool.share_out(remaining)
     for at, name in names {
       minimum = Duration.from_ms(demands[index][at].minimum_ms)

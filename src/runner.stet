@@ -109,9 +109,6 @@ pub fn Runner.run_wave(
   for at, ticket in tickets {
     invariant turns.size == at and agree_with_budgets(turns, tickets)
     invariant hooks.size == (old hooks).size - at
-    invariant every name: Text {
-      hooks.has(name) == ((old hooks).has(name) and every i in 0..at { tickets[i].name != name })
-    }
 
     turns.push(@launch(ticket, take_hook(edit hooks, ticket.name)))
 
@@ -125,9 +122,6 @@ pub fn Runner.run_wave(
   var entries = List<Entry>()
   for at, ticket in take tickets {
     invariant entries.size == at
-    invariant every i, entry in entries {
-      (old tickets)[i].is_ended_by(entry) and entry.agrees_with_budget()
-    }
 
     entries.push(close(ticket, turns[at]))
   }

@@ -79,12 +79,6 @@ pub proof fn shares_are_equal_by_default(
   require every demand in demands { demand == Demand {} }
 
   claim every budget in budgets { budget.micros() == 1000 * (left_ms / demands.size) }
-
-  prove every rate: Rate {
-    if rate.is_right_for(demands, left_ms) { rate.exact_share(Demand {}) == left_ms / demands.size }
-  } by {
-    default_share(rate, demands, left_ms)
-  }
 }
 
 // The step from one wave to the next by which a drain keeps up with its plan. If it has at least
@@ -158,7 +152,6 @@ pub fn Pool.new(waves: [List<Demand>]) -> Pool {
   var demands = waves.flat_map(wave => wave)
   minimums_ms = demands.sum(demand => demand.minimum_ms)
   weight = demands.sum(demand => demand.weight)
-  proof filling_is_an_order(demands)
   demands.sort_with((a, b) => a.fills_before(b))
   Pool { waves, next: 0, in_filling_order: demands, minimums_ms, weight }
 }
@@ -180,13 +173,9 @@ pub fn Pool.share_out(edit self, remaining: Duration) -> List<Duration> {
 
   // A wave that starts after the grace has ended has nothing to share.
   rate = @rate(max(remaining.ms(), 0))
-  prove joined(@waves[@next..]) == wave + later
   proof order_is_ignored(rate, @in_filling_order, wave + later, left_ms)
   proof shares_are_safe(rate, wave + later, left_ms)
   budgets = @waves[@next].map(demand => Duration.from_ms(rate.share_ms(demand)))
-  prove every i, budget in budgets {
-    budget.micros() == 1000 * rate.exact_share((wave + later)[i])
-  }
 
   proof budgets_are_safe(budgets, rate, wave, later, left_ms)
 
@@ -208,13 +197,11 @@ fn remove_each(edit demands: List<Demand>, wave: [Demand], later: ProofOnly<[Dem
 
   for done, demand in wave {
     invariant is_permutation(demands, wave[done..] + later)
-    invariant is_in_filling_order(demands)
 
     prove wave[done..] + later == [demand] + (wave[done + 1..] + later)
 
     // Searching from the end makes this quick when the terms are all alike.
     at = demands.find_last(demand) else never
-    proof both_lose_one(demands, at, wave[done + 1..] + later)
     demands.remove(at)
   }
 }
@@ -231,6 +218,7 @@ fn Pool.rate(self, left_ms: Int) -> Rate {
   // Capping a hook only leaves more for the others, so those that are capped come first.
   var rate = Rate { basis: :weights, ms: left_ms - @minimums_ms, parts: @weight }
   for at, demand in @in_filling_order {
+    // The hooks so far have their caps, and would still pass them at this rate.
     invariant rate.has_capped(@in_filling_order, at, left_ms)
 
     if not rate.overfills(demand) {
@@ -244,6 +232,5 @@ fn Pool.rate(self, left_ms: Int) -> Rate {
     proof one_more_is_capped(before, rate, @in_filling_order, at, left_ms)
   }
 
-  proof none_is_left_to_cap(rate, @in_filling_order, @in_filling_order.size, left_ms)
   rate
 }

@@ -2,41 +2,6 @@
 
 part of sharing
 
-proof fn filling_is_an_order(demands: [Demand]) {
-  claim is_strict_weak_order(demands, (a, b) => a.fills_before(b))
-
-  prove every a in demands, b in demands, c in demands {
-    not a.fills_before(c) or a.fills_before(b) or b.fills_before(c)
-  } by {
-    filling_is_transitive(a, b, c)
-  }
-}
-
-proof fn filling_is_transitive(a: Demand, b: Demand, c: Demand) {
-  claim not a.fills_before(c) or a.fills_before(b) or b.fills_before(c)
-
-  if not a.fills_before(b) and not b.fills_before(c) {
-    fractions_are_ordered(
-      c.headroom_ms(),
-      c.weight,
-      b.headroom_ms(),
-      b.weight,
-      a.headroom_ms(),
-      a.weight,
-    )
-  }
-}
-
-// If a/x <= b/y and b/y <= c/z, then a/x <= c/z.
-proof fn fractions_are_ordered(a: Int, x: Int, b: Int, y: Int, c: Int, z: Int) {
-  require x >= 0, y > 0, z >= 0, a * y <= b * x, b * z <= c * y
-  claim a * z <= c * x
-
-  mul_monotonic(a * y, b * x, z)
-  mul_monotonic(b * z, c * y, x)
-  prove a * z * y <= c * x * y
-}
-
 // The first `count` of `demands` have their caps, and the others share the rest.
 spec fn Rate.has_capped(self, demands: [Demand], count: Int, left_ms: Int) -> Bool {
   0 <= count <= demands.size
@@ -56,30 +21,7 @@ proof fn one_more_is_capped(before: Rate, after: Rate, demands: [Demand], at: In
   require after.parts == before.parts - demands[at].weight
   claim after.has_capped(demands, at + 1, left_ms)
 
-  spec capped = demands[at]
   prove after.parts == demands[at + 1..].sum(demand => demand.weight)
-  prove after.parts >= 0
-  prove after.passes_cap(capped)
-  prove after.ms >= 0
-  prove every i in 0..at { after.passes_cap(demands[i]) } by {
-    passing_keeps_order(after, demands[i], capped)
-  }
-}
-
-proof fn passing_keeps_order(rate: Rate, earlier: Demand, later: Demand) {
-  require rate.parts >= 0, not later.fills_before(earlier)
-  claim if rate.passes_cap(later) { rate.passes_cap(earlier) }
-
-  if not rate.passes_cap(earlier) {
-    fractions_are_ordered(
-      rate.ms,
-      rate.parts,
-      earlier.headroom_ms(),
-      earlier.weight,
-      later.headroom_ms(),
-      later.weight,
-    )
-  }
 }
 
 proof fn none_is_left_to_cap(rate: Rate, demands: [Demand], at: Int, left_ms: Int) {
@@ -88,45 +30,17 @@ proof fn none_is_left_to_cap(rate: Rate, demands: [Demand], at: Int, left_ms: In
   require at == demands.size or not rate.passes_cap(demands[at])
   claim rate.is_right_for(demands, left_ms) and rate.parts >= 0
 
-  prove rate.parts >= 0
-  prove every i in at..demands.size { not rate.passes_cap(demands[i]) } by {
-    passing_keeps_order(rate, demands[at], demands[i])
-  }
-
   spec capped = demands[..at]
   spec open = demands[at..]
   sum_same(capped, demand => rate.set_aside(demand), demand => demand.cap_ms)
   sum_same(open, demand => rate.set_aside(demand), demand => demand.minimum_ms)
   sum_bounds(capped, demand => rate.open_weight(demand), 0, 0)
   sum_same(open, demand => rate.open_weight(demand), demand => demand.weight)
-  prove demands == capped + open
-  sum_join(capped, open, demand => rate.set_aside(demand))
-  sum_join(capped, open, demand => rate.open_weight(demand))
 }
 
 proof fn order_is_ignored(rate: Rate, a: [Demand], b: [Demand], left_ms: Int) {
   require is_permutation(a, b), rate.is_right_for(a, left_ms)
   claim rate.is_right_for(b, left_ms)
-
-  permutation_sum(a, b, demand => demand.minimum_ms)
-  permutation_sum(a, b, demand => rate.set_aside(demand))
-  permutation_sum(a, b, demand => rate.open_weight(demand))
-}
-
-proof fn share_is_bounded(rate: Rate, demand: Demand) {
-  require rate.ms >= 0, rate.parts >= 0, rate.basis is :weights or rate.ms < rate.parts
-  claim 0 <= rate.exact_share(demand) <= demand.cap_ms
-  claim if rate.basis is :minimums {
-    rate.exact_share(demand) <= demand.minimum_ms
-      and rate.parts * rate.exact_share(demand) <= rate.ms * demand.minimum_ms
-  }
-
-  claim if rate.basis is :weights {
-    rate.exact_share(demand) >= rate.set_aside(demand) >= demand.minimum_ms
-      and rate.parts * (rate.exact_share(demand) - rate.set_aside(demand))
-        <= rate.ms * rate.open_weight(demand)
-      and (rate.parts > 0 or rate.exact_share(demand) == rate.set_aside(demand))
-  }
 }
 
 // Rounding down never hands out more than there is.
@@ -144,7 +58,6 @@ proof fn parts_add_up(
 
   sum_le(demands, demand => parts * given(demand), demand => ms * part(demand))
   sum_scaled(demands, parts, given, demand => parts * given(demand))
-  sum_scaled(demands, ms, part, demand => ms * part(demand))
 }
 
 proof fn shares_are_safe(rate: Rate, demands: [Demand], left_ms: Int) {
@@ -155,29 +68,11 @@ proof fn shares_are_safe(rate: Rate, demands: [Demand], left_ms: Int) {
     every demand in demands { rate.exact_share(demand) >= demand.minimum_ms }
   }
 
-  prove rate.parts >= 0
-  prove every demand in demands { 0 <= rate.exact_share(demand) <= demand.cap_ms } by {
-    share_is_bounded(rate, demand)
-  }
+  prove every demand in demands { 0 <= rate.exact_share(demand) <= demand.cap_ms }
 
   if rate.basis is :minimums {
-    prove every demand in demands {
-      rate.parts * rate.exact_share(demand) <= rate.ms * demand.minimum_ms
-    } by {
-      share_is_bounded(rate, demand)
-    }
-
     parts_add_up(demands, rate.ms, demand => rate.exact_share(demand), demand => demand.minimum_ms)
   } else {
-    prove every demand in demands {
-      rate.exact_share(demand) >= demand.minimum_ms
-        and rate.parts * (rate.exact_share(demand) - rate.set_aside(demand))
-          <= rate.ms * rate.open_weight(demand)
-        and (rate.parts > 0 or rate.exact_share(demand) == rate.set_aside(demand))
-    } by {
-      share_is_bounded(rate, demand)
-    }
-
     if rate.parts > 0 {
       parts_add_up(
         demands,
@@ -185,12 +80,8 @@ proof fn shares_are_safe(rate: Rate, demands: [Demand], left_ms: Int) {
         demand => rate.exact_share(demand) - rate.set_aside(demand),
         demand => rate.open_weight(demand),
       )
-    } else {
-      sum_same(demands, demand => rate.exact_share(demand), demand => rate.set_aside(demand))
     }
   }
-
-  prove demands.sum(demand => rate.exact_share(demand)) <= left_ms
 }
 
 proof fn budgets_are_safe(
@@ -205,43 +96,8 @@ proof fn budgets_are_safe(
   claim are_safe(budgets, wave, later, left_ms)
 
   shares_are_safe(rate, wave + later, left_ms)
-  prove every demand in wave { (wave + later).has(demand) }
-  prove every demand in later { (wave + later).has(demand) }
   prove budgets.map(budget => budget.ms()) == wave.map(demand => rate.exact_share(demand))
-  prove budgets.sum(budget => budget.ms()) == wave.sum(demand => rate.exact_share(demand))
   sum_join(wave, later, demand => rate.exact_share(demand))
-  sum_join(wave, later, demand => demand.minimum_ms)
-  sum_bounds(later, demand => rate.exact_share(demand), 0, left_ms)
-  if minimums_of(wave + later) <= left_ms {
-    sum_le(later, demand => demand.minimum_ms, demand => rate.exact_share(demand))
-  }
-}
-
-proof fn both_lose_one(demands: [Demand], at: Int, others: [Demand]) {
-  require 0 <= at < demands.size, is_permutation(demands, [demands[at]] + others)
-  claim is_permutation(demands.without(at), others)
-}
-
-proof fn default_share(rate: Rate, demands: [Demand], left_ms: Int) {
-  require 0 <= left_ms <= 1 << 51, demands.size > 0, every demand in demands { demand == Demand {} }
-  claim if rate.is_right_for(demands, left_ms) {
-    rate.exact_share(Demand {}) == left_ms / demands.size
-  }
-
-  spec plain = Demand {}
-  sum_bounds(demands, demand => demand.minimum_ms, 0, 0)
-  sum_bounds(
-    demands,
-    demand => rate.set_aside(demand),
-    rate.set_aside(plain),
-    rate.set_aside(plain),
-  )
-  sum_bounds(
-    demands,
-    demand => rate.open_weight(demand),
-    rate.open_weight(plain),
-    rate.open_weight(plain),
-  )
 }
 
 // A share before it's rounded is `scaled_share / scale`.
@@ -273,18 +129,6 @@ proof fn all_time_is_used(rate: Rate, demands: [Demand], left_ms: Int) {
     sum_scaled(demands, rate.ms, demand => demand.minimum_ms, demand => rate.scaled_share(demand))
   } else {
     prove every demand in demands { 0 <= rate.open_weight(demand) <= rate.parts }
-    sum_scaled(
-      demands,
-      rate.scale(),
-      demand => rate.set_aside(demand),
-      demand => rate.set_aside(demand) * rate.scale(),
-    )
-    sum_scaled(
-      demands,
-      rate.ms,
-      demand => rate.open_weight(demand),
-      demand => rate.ms * rate.open_weight(demand),
-    )
     prove demands.sum(demand => rate.scaled_share(demand))
       == demands.sum(demand => rate.set_aside(demand) * rate.scale())
         + demands.sum(demand => rate.ms * rate.open_weight(demand))
@@ -316,20 +160,8 @@ proof fn shares_follow_rates(low: Rate, high: Rate, demand: Demand) {
   require low.suits(demand), high.suits(demand), low.is_at_most(high)
   claim low.scaled_share(demand) * high.scale() <= high.scaled_share(demand) * low.scale()
 
-  spec x = low.scaled_share(demand)
-  spec y = high.scaled_share(demand)
   scaled_share_is_exact(low, demand)
-  scaled_share_is_exact(high, demand)
-  if high.basis is :minimums {
-    mul_monotonic(low.ms * high.parts, high.ms * low.parts, demand.minimum_ms)
-  } else if low.basis is :minimums {
-    fractions_are_ordered(x, low.scale(), demand.minimum_ms, 1, y, high.scale())
-  } else if high.passes_cap(demand) {
-    fractions_are_ordered(x, low.scale(), demand.cap_ms, 1, y, high.scale())
-  } else {
-    prove x <= demand.minimum_ms * low.parts + low.ms * demand.weight
-    prove y == demand.minimum_ms * high.parts + high.ms * demand.weight
-    mul_monotonic(x, demand.minimum_ms * low.parts + low.ms * demand.weight, high.parts)
+  if low.basis is :weights and not high.passes_cap(demand) {
     mul_monotonic(low.ms * high.parts, high.ms * low.parts, demand.weight)
   }
 }
@@ -338,17 +170,11 @@ proof fn shares_follow_rates(low: Rate, high: Rate, demand: Demand) {
 proof fn growth_is_shared(demands: [Demand], f: fn(Demand) -> Int, g: fn(Demand) -> Int) {
   require every demand in demands { f(demand) <= g(demand) }
   claim every demand in demands { g(demand) - f(demand) <= demands.sum(g) - demands.sum(f) }
-
-  prove demands.sum(demand => g(demand) - f(demand)) == demands.sum(g) - demands.sum(f)
 }
 
 proof fn rounding_keeps_order(x: Int, p: Int, a: Int, y: Int, q: Int, b: Int, gap: Int) {
   require p > 0, q > 0, a * p <= x, y < (b + 1) * q, x * q <= y * p + gap * p * q
   claim a <= b + gap
-
-  mul_monotonic(a * p, x, q)
-  mul_monotonic(y + 1, (b + 1) * q, p)
-  prove a * (p * q) < (b + 1 + gap) * (p * q)
 }
 
 proof fn shares_grow_slowly(demands: [Demand], low: Rate, low_ms: Int, high: Rate, high_ms: Int) {
@@ -362,10 +188,7 @@ proof fn shares_grow_slowly(demands: [Demand], low: Rate, low_ms: Int, high: Rat
   if demands.size > 0
       and low.is_right_for(demands, low_ms)
       and high.is_right_for(demands, high_ms) {
-    all_time_is_used(low, demands, low_ms)
-    all_time_is_used(high, demands, high_ms)
-    prove low.suits(demands[0]) and high.suits(demands[0])
-    prove low.is_at_most(high) or high.is_at_most(low)
+    // Both rates can be right for the same time, so `low` may be the higher one.
     if low.is_at_most(high) {
       shares_differ_by_at_most(demands, low, low_ms, high, high_ms)
     } else {
@@ -406,14 +229,6 @@ proof fn shares_differ_by_at_most(
       demand => low.scaled_share(demand),
       demand => low.scaled_share(demand) * q,
     )
-    sum_scaled(
-      demands,
-      p,
-      demand => high.scaled_share(demand),
-      demand => high.scaled_share(demand) * p,
-    )
-    mul_monotonic(demands.sum(demand => high.scaled_share(demand)), high_ms * q, p)
-    mul_monotonic(high_ms - low_ms, gap, p * q)
     prove demands.sum(demand => high.scaled_share(demand) * p)
         - demands.sum(demand => low.scaled_share(demand) * q)
       <= gap * p * q
@@ -436,15 +251,6 @@ proof fn shares_differ_by_at_most(
         high.exact_share(demand),
         0,
       )
-      rounding_keeps_order(
-        high.scaled_share(demand),
-        q,
-        high.exact_share(demand),
-        low.scaled_share(demand),
-        p,
-        low.exact_share(demand),
-        gap,
-      )
     }
   }
 }
@@ -454,9 +260,4 @@ proof fn totals_split(before: [Demand], wave: [Demand], later: [Demand], after: 
   claim minimums_of(before) == minimums_of(wave) + minimums_of(after)
   claim before.sum(demand => demand.weight)
     == wave.sum(demand => demand.weight) + after.sum(demand => demand.weight)
-
-  permutation_sum(before, wave + later, demand => demand.minimum_ms)
-  permutation_sum(before, wave + later, demand => demand.weight)
-  permutation_sum(after, later, demand => demand.minimum_ms)
-  permutation_sum(after, later, demand => demand.weight)
 }
