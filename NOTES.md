@@ -1,12 +1,12 @@
 # Notes
 
 ## Open questions
-- **Is it acceptable that hooks which hold the core can leave later ones less than the plan showed?**
-  The plan has a wave last as long as its largest budget. But a budget is timed from its hook's own
-  start, and a hook that computes without yielding delays its neighbors' starts. So two that each
-  compute for 300 of their 333 ms make their wave last 600 ms, though neither overruns. Timing
-  budgets from the wave's start would cure that, but would abandon hooks that finish today. So rule
-  9 counts it as a delay. Rule 7 still holds.
+- **What should happen when a last hook depends on an ordinary one?** Say that the log is last, and
+  depends on the network. Rule 1 has the log drain first, and "last" has the network drain first.
+  Rule 1 wins, so what the network writes while draining isn't sent on. Refusing the pair would take
+  a new failure on `register`, which existing callers don't handle, since it's no cycle (rule 4).
+  If several last hooks depend on ordinary ones, none of them waits for those that the others need,
+  since two of them could then be waiting for each other.
 
 ## Rules that must always hold
 1. My hook never starts before every hook that depends on it has finished or been abandoned.
@@ -23,14 +23,19 @@
    gets at least its minimum, and the wave's budgets leave enough for the later hooks' minimums.
 8. No budget passes its hook's cap.
 9. When only the hooks take time, and none runs past its budget, no hook gets less than the plan
-   showed for that grace. A hook that keeps its neighbors from starting counts as a delay.
+   showed for that grace. A hook that holds the core counts as a delay, even within its budget.
+10. My last hook drains after the ordinary hooks, without any of them having to name it. Only if it
+    depends on an ordinary hook, directly or not, does it go before those that a last hook needs.
+11. The plan and the drain put each hook in the same wave.
 
 ## Other rules
 - A hook may have terms: a weight from 1 (the default) to 1,000, a minimum from zero (the default)
   to a day, and a cap of at least 1 ms and at least the minimum. Times are first rounded down to a
   millisecond, so a minimum of -0.5 ms is refused.
+- A hook may be marked as last, with terms or without. Any other is ordinary. The mark changes only
+  the order, and not the sharing, the deadline, the refusals or the hook's line in a plan or report.
 - A registration is refused for the first of these that applies: a late call, a taken name, its
-  weight, its minimum, its cap, a cycle.
+  weight, its minimum, its cap, a cycle. A refusal leaves no terms or mark behind.
 - As a wave starts, the whole milliseconds that remain are shared among its hooks and all the later
   ones. If their minimums don't fit, that's in proportion to the minimums alone. Otherwise each gets
   its minimum, and the rest goes by weight, with what would pass a cap shared afresh among the
@@ -41,8 +46,10 @@
   registered hooks and the grace, so it knows nothing of a caller's deadline. Within a wave, it
   orders names by their bytes, so m10 comes before m2.
 - A dependency that's never registered holds nothing up, and is reported.
-- A hook is in the earliest wave that follows all its dependents'. Waves count from 1, and the order
-  within one isn't promised.
+- Hooks drain in three stages. First come the ordinary hooks that no last hook needs, directly or
+  not. At the end come the last hooks that need no ordinary one. Any others come in between.
+- A hook is in the earliest wave that follows all its dependents' and all of the earlier stages'. No
+  wave is empty. Waves count from 1, and the order within one isn't promised.
 - The next wave starts as soon as every hook of this one has ended or been abandoned.
 - The grace is counted from the call of `drain`, and ends at the caller's deadline if that's sooner.
   A negative grace counts as none, and a long one is shared out in full. If the scope is canceled in
