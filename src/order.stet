@@ -1,7 +1,7 @@
 // Which services depend on which, and so the order in which they can drain.
 
-// `needs` may name services that aren't registered yet.
-pub data Service { name: Text, needs: List<Text> }
+// `needs` may name services that aren't registered yet. One that isn't last is ordinary.
+pub data Service { name: Text, needs: List<Text>, is_last: Bool = false }
 
 // Why a service can't be registered.
 //
@@ -129,7 +129,31 @@ fn separate(take services: List<Service>, needed: Set<Text>) -> (List<Service>, 
   (others, matching)
 }
 
-// Groups the names into waves. Each is in the first wave that follows all of its dependents'.
+// Ordinary services are early and last ones are late, unless a last one depends on an ordinary one,
+// directly or not. It has to drain before that one, so both are in the middle.
+type Stage = early | middle | late
+
+// The stage of each service.
+fn Order.stages(self) -> List<Stage> {
+  var stages = List<Stage>()
+  var held_back = Set<Text>()  // The names that some last service depends on, directly or not.
+  for service in @services {
+    is_early = not service.is_last and not held_back.has(service.name)
+    stages.push(if is_early { :early } else { :middle })
+    if not is_early { held_back.extend(service.needs) }
+  }
+
+  var middle = Set<Text>()
+  for at, service in reverse @services {
+    if service.is_last and not service.needs.any(need => middle.has(need)) { stages[at] = :late }
+    if stages[at] is :middle { middle.add(service.name) }
+  }
+
+  stages
+}
+
+// Groups the names into waves. Each is in the first wave that follows all of its dependents', and
+// all of the earlier stages'.
 pub fn Order.waves(self) -> List<List<Text>> {
   // Every service is in a wave.
   claim every service in @services {
@@ -145,7 +169,7 @@ pub fn Order.waves(self) -> List<List<Text>> {
   // No wave is empty, and no service could have been in an earlier one.
   claim every wave in result { not wave.is_empty() }
   claim every number in 1..result.size, name in result[number] {
-    any dependent in result[number - 1] { depends_on(@services, dependent, name) }
+    any earlier in result[number - 1] { @waits_for(name, earlier) }
   }
 
   claim every first in 0..result.size, second in 0..result.size {
@@ -171,11 +195,20 @@ pub fn Order.waves(self) -> List<List<Text>> {
 
     invariant is_each_once(waves)
 
-    if numbers[at] == waves.size { waves.push([]) }
+    waves.grow_to(numbers[at] + 1, [])
     waves[numbers[at]].push(service.name)
   }
 
   waves
+}
+
+// Whether `earlier` depends on `name`, or is in an earlier stage.
+spec fn Order.waits_for(self, name: Str, earlier: Str) -> Bool {
+  any i, first in @services, j, second in @services {
+    first.name == earlier
+      and second.name == name
+      and (first.needs.has(name) or Int(@stages()[i]) < Int(@stages()[j]))
+  }
 }
 
 spec fn is_each_once(waves: [List<Text>]) -> Bool {
@@ -189,32 +222,29 @@ spec fn is_each_once(waves: [List<Text>]) -> Bool {
 // The wave of each service, counting from 0.
 fn Order.wave_numbers(self) -> List<Int> {
   claim result.size == @services.size
-  claim every i, number in result { 0 <= number <= i }
+  claim every number in result { number >= 0 }
   claim every i, dependent in @services, j, dependency in @services {
     if dependent.needs.has(dependency.name) { result[i] < result[j] }
   }
 
   claim every j, number in result {
-    number == 0 or any i in 0..j {
-      result[i] == number - 1 and @services[i].needs.has(@services[j].name)
+    number == 0 or any i in 0..result.size {
+      result[i] == number - 1 and @waits_for(@services[j].name, @services[i].name)
     }
   }
 
-  var numbers = List<Int>()
+  stages = @stages()
+  var numbers = List.filled(@services.size, 0), wave_count = 0
   var earliest = Map<Text, Int>()  // One more than the last wave that has a dependent of this name.
-  for at, service in @services {
-    invariant numbers.size == at and every i, number in numbers { 0 <= number <= i }
-    invariant every i in 0..at, need in @services[i].needs {
-      numbers[i] < (earliest.get(need) else 0)
+  for stage in Stage.all {
+    first_wave = wave_count
+    for at, service in @services {
+      if stages[at] != stage { continue }
+      number = max(earliest.get(service.name) else 0, first_wave)
+      numbers[at] = number
+      wave_count = max(wave_count, number + 1)
+      for need in service.needs { earliest[need] = max(earliest.get(need) else 0, number + 1) }
     }
-
-    invariant every name, first in earliest {
-      any i in 0..at { numbers[i] == first - 1 and @services[i].needs.has(name) }
-    }
-
-    number = earliest.get(service.name) else 0
-    numbers.push(number)
-    for need in service.needs { earliest[need] = max(earliest.get(need) else 0, number + 1) }
   }
 
   numbers

@@ -1,4 +1,6 @@
-fn Order.declare(edit self, name: Str, needs: [Text] = []) { @add(Service { name, needs }) }
+fn Order.declare(edit self, name: Str, needs: [Text] = [], is_last: Bool = false) {
+  @add(Service { name, needs, is_last })
+}
 
 fn Order.names(self) -> List<Text> { @services.map(service => service.name) }
 
@@ -64,15 +66,72 @@ test "a dependency that isn't registered holds nothing up" {
   expect order.unknown_needs() == ["databse"]
 }
 
+test "last services follow the ordinary ones, and keep to their own dependencies" {
+  var order = Order.new()
+  order.declare("log", ["never registered"], is_last: true)
+  order.declare("metrics", ["log"], is_last: true)
+  expect order.waves() == [["metrics"], ["log"]]
+  order.declare("web", ["database", "log"])
+  order.declare("database")
+  expect order.waves() == [["web"], ["database"], ["metrics"], ["log"]]
+}
+
+test "a last service goes before the ordinary ones that it needs, and after the others" {
+  var order = Order.new()
+  order.declare("log", ["network"], is_last: true)
+  order.declare("network", ["resolver"])
+  order.declare("resolver")
+  order.declare("web", ["database", "resolver"])
+  order.declare("database")
+  expect order.waves() == [["web"], ["database"], ["log"], ["network"], ["resolver"]]
+
+  // One that needs no ordinary service still follows them all.
+  order.declare("metrics", is_last: true)
+  expect order.waves()[2..] == [["log"], ["network"], ["resolver"], ["metrics"]]
+}
+
+test "two last services that need different ordinary ones don't wait for each other" {
+  var order = Order.new()
+  order.declare("log", ["disk"], is_last: true)
+  order.declare("metrics", ["network"], is_last: true)
+  for name in ["disk", "network", "web"] { order.declare(name) }
+  waves = order.waves().map(wave => wave.sorted())
+  expect waves == [["web"], ["log", "metrics"], ["disk", "network"]]
+}
+
 // With few names, generated services often depend on each other.
 type Name = a | b | c | d | e | f
-data Declared { name: Name, needs: List<Name> } where needs.size <= 3
+data Declared { name: Name, needs: List<Name>, is_last: Bool } where needs.size <= 3
 
-// The model. It peels off the services that nothing left depends on, and gets stuck at a cycle.
+// Whether a chain of dependencies leads from `from` to `to`. An empty one counts.
+fn leads_to(services: [Declared], from: Declared, to: Declared) -> Bool {
+  var reached: List<Declared> = [from]
+  for _ in services {
+    reached =
+      services.filter(next => next == from or reached.any(each => each.needs.has(next.name)))
+  }
+
+  reached.has(to)
+}
+
+fn model_stage(services: [Declared], service: Declared) -> Int {
+  if not services.any(other => other.is_last and leads_to(services, other, service)) { return 1 }
+  if services.any(other => not other.is_last and leads_to(services, service, other)) {
+    2
+  } else {
+    3
+  }
+}
+
+// The model. It peels off the services that have nothing left to wait for, and gets stuck at a
+// cycle.
 fn model_waves(services: [Declared]) -> List<List<Text>>? {
   var left = copy services, waves = List<List<Text>>()
   while not left.is_empty() {
-    ready = left.filter(service => not left.any(other => other.needs.has(service.name)))
+    ready = left.filter(service => not left.any(other => {
+      other.needs.has(service.name) or model_stage(services, other) < model_stage(services, service)
+    }))
+
     if ready.is_empty() { return none }
     waves.push(ready.map(service => Text(service.name.name)).sorted())
     left.retain(service => not ready.has(service))
@@ -82,16 +141,17 @@ fn model_waves(services: [Declared]) -> List<List<Text>>? {
 }
 
 test "refusals and waves agree with a plain model" (attempts: List<Declared>) {
+  unmarked = attempts.map(attempt => Declared { ..attempt, is_last: false })
   var order = Order.new(), accepted = List<Declared>()
-  for attempt in attempts {
+  for attempt in each(attempts, unmarked) {
     name = attempt.name.name
     needs = attempt.needs.map(need => Text(need.name))
     if accepted.any(service => service.name == attempt.name) {
-      expect order.declare(name, needs) fails :duplicate(_)
+      expect order.declare(name, needs, attempt.is_last) fails :duplicate(_)
     } else if model_waves(accepted + [attempt]) is none {
-      expect order.declare(name, needs) fails :cycle(_)
+      expect order.declare(name, needs, attempt.is_last) fails :cycle(_)
     } else {
-      order.declare(name, needs)
+      order.declare(name, needs, attempt.is_last)
       accepted.push(attempt)
     }
 
