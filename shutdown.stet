@@ -88,15 +88,19 @@ pub fn scope<R: Owned, E>(f: scope fn(edit Sequencer) -> R fails E) -> R fails E
 // Registers the hook that drains the service `name`. It will run before the hooks of the services
 // in `depends_on`, which may be registered later, and is given its budget.
 //
+// With `is_last: true`, it runs after the ordinary hooks, which needn't name it. But it still runs
+// before any that it depends on.
+//
 // A call that fails changes nothing.
 pub fn Sequencer.register<E: Shown>(
   edit self,
   name: Str,
   depends_on: [Text],
   hook: concurrent fn(Duration) fails E,
+  is_last: Bool = false,
 ) fails Refusal | AlreadyDrained {
   from hook
-  spec added = Service { name, needs: depends_on }
+  spec added = Service { name, needs: depends_on, is_last }
   spec services = old @order.services
 
   claim (fails AlreadyDrained) == (old @drained is not none)
@@ -104,7 +108,7 @@ pub fn Sequencer.register<E: Shown>(
   claim if fails Refusal.cycle(path) { order.is_cycle(path, added, services) }
   claim if fails { identical(self, old self) }
 
-  // It's stored with just the dependencies that were given, and no other hook is touched.
+  // It's stored with just the dependencies and mark that were given, and no other hook is touched.
   claim if succeeds {
     @hooks.has(name) and is_permutation(@order.services, services + [added])
   }
@@ -117,7 +121,7 @@ pub fn Sequencer.register<E: Shown>(
   claim if succeeds { @demand_of(name) == Demand {} }
 
   if @drained is not none { fail AlreadyDrained {} }
-  @order.add(Service { name, needs: depends_on })
+  @order.add(Service { name, needs: depends_on, is_last })
   @hooks[name] = Hook.new(budget => {
     hook(budget) catch failure { return "{failure}" }
     none
@@ -134,9 +138,10 @@ pub fn Sequencer.register_with<E: Shown>(
   depends_on: [Text],
   asked: Terms,
   hook: concurrent fn(Duration) fails E,
+  is_last: Bool = false,
 ) fails Refusal | BadTerm | AlreadyDrained {
   from hook
-  spec added = Service { name, needs: depends_on }
+  spec added = Service { name, needs: depends_on, is_last }
   spec services = old @order.services
   spec is_free = old @drained is none and not (old @hooks).has(name)
 
@@ -147,7 +152,8 @@ pub fn Sequencer.register_with<E: Shown>(
   claim if fails Refusal.cycle(path) { order.is_cycle(path, added, services) }
   claim if fails { identical(self, old self) }
 
-  // It's stored with just the dependencies and terms that were given, and no other hook is touched.
+  // It's stored with just the dependencies, terms and mark that were given, and no other hook is
+  // touched.
   claim if succeeds {
     @hooks.has(name)
       and is_permutation(@order.services, services + [added])
@@ -166,7 +172,7 @@ pub fn Sequencer.register_with<E: Shown>(
   if @drained is not none { fail AlreadyDrained {} }
   if @hooks.has(name) { fail Refusal.duplicate(name) }
   demand = terms.accept(name, asked)
-  @register(name, depends_on, hook)
+  @register(name, depends_on, hook, is_last)
   @demands[name] = demand
 }
 

@@ -1,0 +1,180 @@
+// Hooks that are marked as last.
+
+import shutdown { AlreadyDrained, BadTerm, Refusal, Sequencer, Terms }
+import sim
+import tasks
+
+// Records when each hook starts.
+shared port Journal = Starts { note, time_of }
+
+type Starts { times: Map<Text, MonotonicTime> = Map() }
+
+fn Starts.note(edit self, name: Str, at: MonotonicTime) { @times[name] = at }
+
+fn Starts.time_of(self, name: Str) -> MonotonicTime {
+  @times.get(name) else panic("it didn't start")
+}
+
+with Journal = Starts {}
+
+fn work(name: Str, time: Duration) {
+  Journal.note(name, Clock.monotonic())
+  _ = tasks.sleep(time)
+}
+
+// Registers the usual hook of each name, in that order.
+fn register_usual(edit hooks: Sequencer, names: [Text]) {
+  sim.set_max_delay(0ms)
+  for name in names {
+    match name {
+      "web" => hooks.register("web", ["db"], _ => work("web", 100ms))
+      "db" => hooks.register("db", [], _ => work("db", 50ms))
+      else => hooks.register(name, [], _ => work(name, 10ms), is_last: true)
+    }
+  }
+}
+
+fn expect_log_goes_last(edit hooks: Sequencer) {
+  began = Clock.monotonic()
+  drained = hooks.drain(900ms)
+  expect "{drained}".lines() == [
+    "wave 1: web (100 of 300 ms) finished",
+    "wave 2: db (50 of 400 ms) finished",
+    "wave 3: log (10 of 750 ms) finished",
+  ]
+
+  expect drained.is_clean() and Journal.time_of("log") - began == 150ms
+}
+
+test "the log goes last, in each order of registration" {
+  var names: List<Text> = ["web", "db"]
+  if each(false, true) { names.reverse() }
+  names.insert(each(0..3), "log")
+  shutdown.scope((edit hooks) => {
+    register_usual(edit hooks, names)
+    expect_log_goes_last(edit hooks)
+  })
+}
+
+test "without the mark, the log is in the first wave" {
+  shutdown.scope((edit hooks) => {
+    register_usual(edit hooks, ["web", "db"])
+    hooks.register("log", [], _ => work("log", 10ms))
+    expect "{hooks.drain(900ms)}".lines().sorted() == [
+      "wave 1: log (10 of 300 ms) finished",
+      "wave 1: web (100 of 300 ms) finished",
+      "wave 2: db (50 of 800 ms) finished",
+    ]
+  })
+}
+
+test "two last hooks share a wave, in the plan and in the drain" {
+  shutdown.scope((edit hooks) => {
+    register_usual(edit hooks, ["metrics", "web", "db", "log"])
+    plan = hooks.plan(1s)
+    expect plan.fits()
+      and "{plan}".lines() == [
+        "wave 1: web (250 ms)",
+        "wave 2: db (250 ms)",
+        "wave 3: log (250 ms)",
+        "wave 3: metrics (250 ms)",
+      ]
+
+    began = Clock.monotonic()
+    expect "{hooks.drain(1s)}".lines()[2..].sorted()
+      == ["wave 3: log (10 of 425 ms) finished", "wave 3: metrics (10 of 425 ms) finished"]
+    for name in ["log", "metrics"] { expect Journal.time_of(name) - began == 150ms }
+    expect hooks.plan(1s) == plan
+  })
+}
+
+data DiskFull {}
+
+test "a bad shutdown is still logged" {
+  sim.set_max_delay(0ms)
+  shutdown.scope((edit hooks) => {
+    terms = Terms { minimum: 200ms, cap: 200ms }
+    hooks.register_with("log", [], terms, _ => work("log", 150ms), is_last: true)
+    hooks.register("web", ["db"], _ => work("web", forever))
+    hooks.register("db", [], _ => {
+      work("db", 50ms)
+      fail DiskFull {}
+    })
+
+    began = Clock.monotonic()
+    expect "{hooks.drain(1s)}".lines() == [
+      "wave 1: web (400 of 400 ms) abandoned: it overran its budget",
+      "wave 2: db (50 of 400 ms) failed: DiskFull",
+      "wave 3: log (150 of 200 ms) finished",
+    ]
+
+    expect Journal.time_of("log") - began == 450ms
+  })
+}
+
+test "an ordinary hook may name a last one as well" {
+  shutdown.scope((edit hooks) => {
+    hooks.register("web", ["db", "log"], _ => work("web", 100ms))
+    register_usual(edit hooks, ["db", "log"])
+    expect hooks.unknown_dependencies().is_empty()
+    expect_log_goes_last(edit hooks)
+  })
+}
+
+test "a last hook by itself is in the first wave" {
+  shutdown.scope((edit hooks) => {
+    register_usual(edit hooks, ["log"])
+    expect "{hooks.plan(500ms)}" == "wave 1: log (500 ms)"
+    expect "{hooks.drain(500ms)}" == "wave 1: log (10 of 500 ms) finished"
+  })
+}
+
+test "a last hook that overruns is abandoned" {
+  shutdown.scope((edit hooks) => {
+    register_usual(edit hooks, ["db"])
+    hooks.register("log", [], _ => work("log", forever), is_last: true)
+    expect "{hooks.drain(500ms)}".lines()[1]
+      == "wave 2: log (450 of 450 ms) abandoned: it overran its budget"
+  })
+}
+
+test "a last hook is refused as any other is, and leaves no mark behind" {
+  shutdown.scope((edit hooks) => {
+    register_usual(edit hooks, ["web", "db"])
+    expect hooks.register("web", [], _ => {}, is_last: true) fails Refusal.duplicate("web")
+    expect hooks.register_with(
+      "log",
+      [],
+      Terms { weight: 0 },
+      _ => {},
+      is_last: true,
+    ) fails BadTerm { term: :weight, .. }
+    expect hooks.register("log", ["log"], _ => {}, is_last: true) fails Refusal.cycle([
+      "log", "log",
+    ])
+
+    hooks.register("log", [], _ => {})
+    expect hooks.drain(900ms).entries.map(entry => (entry.wave, entry.name)).sorted()
+      == [(1, "log"), (1, "web"), (2, "db")]
+    expect hooks.register("metrics", [], _ => {}, is_last: true) fails AlreadyDrained {}
+  })
+}
+
+// Rule 1 in NOTES.md outranks the mark, and this is no cycle.
+test "a last hook drains before an ordinary one that it depends on, whichever is registered first" {
+  shutdown.scope((edit hooks) => {
+    register_usual(edit hooks, ["web", "db", "metrics"])
+    for name in each(["log", "network"], ["network", "log"]) {
+      if name == "log" {
+        hooks.register("log", ["network"], _ => work("log", 10ms), is_last: true)
+      } else {
+        hooks.register("network", [], _ => work("network", 20ms))
+      }
+    }
+
+    began = Clock.monotonic()
+    expect hooks.drain(1s).is_clean()
+    expect ["web", "db", "log", "network", "metrics"].map(name => Journal.time_of(name) - began)
+      == [0ms, 100ms, 150ms, 160ms, 180ms]
+  })
+}
