@@ -14,7 +14,15 @@ type Weight = Int where 1 <= it <= 1000
 data Wish { weight: Weight, minimum: u8, headroom: u8? }
 
 // A hook works for `tenths` tenths of a second, and then does what its behavior says.
-data Service { name: Name, needs: Needs, tenths: u8, behavior: Behavior, wish: Wish? = none }
+data Service {
+  name: Name,
+  needs: Needs,
+  tenths: u8,
+  behavior: Behavior,
+  wish: Wish? = none,
+  is_last: Bool = false,
+}
+
 type Services = List<Service> where it.size <= 10
 
 fn Service.ask(self) -> Ask {
@@ -86,9 +94,15 @@ fn register_all(edit hooks: Sequencer, services: [Service]) -> List<Service> {
     name = service.name.name
     {
       if service.wish is none {
-        hooks.register(name, needs, budget => act(service, budget))
+        hooks.register(name, needs, budget => act(service, budget), service.is_last)
       } else {
-        hooks.register_with(name, needs, service.terms(), budget => act(service, budget))
+        hooks.register_with(
+          name,
+          needs,
+          service.terms(),
+          budget => act(service, budget),
+          service.is_last,
+        )
       }
     } catch _ {
       continue
@@ -142,23 +156,50 @@ fn budget_of(report: Report, name: Str) -> Duration {
   report.entries.first_where(entry => entry.name == name)?.budget else panic("it wasn't reported")
 }
 
+// Whether `from` is `to`, or depends on it, directly or not.
+fn leads_to(services: [Service], from: Service, to: Service) -> Bool {
+  from == to or services.any(next => from.needs.has(next.name) and leads_to(services, next, to))
+}
+
+// Whether `service` can't start until `other` is over. A last hook waits for an ordinary one,
+// unless it needs an ordinary one, and a last one needs that one.
+fn must_follow(services: [Service], service: Service, other: Service) -> Bool {
+  other.needs.has(service.name)
+    or (service.is_last
+      and not other.is_last
+      and not (needs_ordinary(services, service) and is_needed_by_last(services, other)))
+}
+
+fn needs_ordinary(services: [Service], service: Service) -> Bool {
+  services.any(other => not other.is_last and leads_to(services, service, other))
+}
+
+fn is_needed_by_last(services: [Service], service: Service) -> Bool {
+  services.any(other => other.is_last and leads_to(services, other, service))
+}
+
 // These hold however the tasks are scheduled.
 fn expect_rules(drained: Drain, grace: Duration) {
-  Drain { accepted, began, report, .. } = drained
+  Drain { accepted, began, report, plan, .. } = drained
   Events { starts, ends, exits } = Journal.all()
   expect report.entries.size == accepted.size
+  expect report.entries.map(entry => (entry.wave, entry.name)).sorted()
+    == plan.entries.map(entry => (entry.wave, entry.name))
+
   for service in accepted {
     outcome = report.outcome(service.name.name) else panic("a hook wasn't reported")
     expect starts.count(start => start.name == service.name) <= 1
     if outcome is :finished | :failed(_) { expect ends.has(service.name) }
     if service.terms().cap is some(cap) { expect budget_of(report, service.name.name) <= cap }
 
-    // Its dependencies wait until it has gone, or else for all of its budget.
+    // Its dependencies and the last hooks wait until it has gone, or else for all of its budget.
     position = starts.find_where(start => start.name == service.name) else continue
     start = starts[position]
     over = min(exits.get(service.name) else MonotonicTime.distant_future(), start.at + start.budget)
     for later_position, later in starts {
-      if service.needs.has(later.name) { expect later_position > position and later.at >= over }
+      if accepted.any(other => other.name == later.name and must_follow(accepted, other, service)) {
+        expect later_position > position and later.at >= over
+      }
     }
   }
 
@@ -196,7 +237,12 @@ fn expect_minimums_and_plan_kept(drained: Drain, grace: Duration) {
   }
 }
 
-// The model, from the words of SPEC.md and the ticket about terms. Returns the report's entries by
+fn model_stage(services: [Service], service: Service) -> Int {
+  if not is_needed_by_last(services, service) { return 1 }
+  if needs_ordinary(services, service) { 2 } else { 3 }
+}
+
+// The model, from the words of SPEC.md, the tickets and NOTES.md. Returns the report's entries by
 // name, and the time taken.
 fn model(
   services: [Service],
@@ -206,7 +252,10 @@ fn model(
   var left = copy services, entries = List<shutdown.Entry>(), now = 0s, wave = 0
   while not left.is_empty() {
     wave += 1
-    ready = left.filter(service => not left.any(other => other.needs.has(service.name)))
+    ready = left.filter(service => not left.any(other => {
+      other.needs.has(service.name) or model_stage(services, other) < model_stage(services, service)
+    }))
+
     shares = sharing_model.shares(left.map(service => service.ask()), (grace - now).ms())
     var longest = 0s
     for position, service in left {
@@ -237,8 +286,9 @@ test "a drain keeps the rules, and agrees with a plain model" (services: Service
   sim.set_max_delay(0ms)
   sim.allow_panics(services.size)
   grace = 1ms * Int(grace_ms)
-  without_terms = services.map(service => Service { ..service, wish: none })
-  drained = drain(if each(true, false) { services } else { without_terms }, grace)
+  unmarked = services.map(service => Service { ..service, is_last: false })
+  without_terms = unmarked.map(service => Service { ..service, wish: none })
+  drained = drain(each(services, unmarked, without_terms), grace)
   expect_rules(drained, grace)
   expect_minimums_and_plan_kept(drained, grace)
   expect drained.took <= grace
@@ -360,7 +410,14 @@ test "the rules hold whatever the order of tasks, and whichever hooks are stoppe
     }
   })
 
-  services = each(plain, with_terms)
+  // b can go last, and d has to go before the ordinary hooks that it needs.
+  with_marks = plain.map(service => match service.name {
+    :b => Service { ..service, needs: [], is_last: true }
+    :d => Service { ..service, is_last: true }
+    else => service
+  })
+
+  services = each(plain, with_terms, with_marks)
   drained = simulate(() => drain(services, 12s))
   expect drained.accepted == services
   expect_rules(drained, 12s)
