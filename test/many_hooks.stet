@@ -6,18 +6,25 @@ import tasks
 const hook_count = 5000
 
 data Unclean {}
+data OutOfTurn { name: Text }
 data TooSlow { took: Duration }
 
+// Any last hooks are expected to follow a chain.
 fn register_and_drain(
   shape: Str,
   grace: Duration,
   needs_of: fn(Int) -> List<Text>,
   terms_of: fn(Int) -> Terms?,
+  last_count: Int = 0,
 ) {
   needs = List.filled_by(hook_count, needs_of)
   all_terms = List.filled_by(hook_count, terms_of)
   shutdown.scope((edit hooks) => {
     began = Clock.monotonic()
+    for i in 0..last_count {
+      hooks.register("last {i}", [], _ => {}, is_last: true)
+    }
+
     for i in 0..hook_count {
       if all_terms[i] is some(terms) {
         hooks.register_with("hook {i}", needs[i], terms, _ => { _ = tasks.sleep(0s) })
@@ -35,8 +42,15 @@ fn register_and_drain(
       "{shape}: registered in {registered - began}, planned in {planned - registered}, drained in {took}"
     )
 
-    if plan.entries.size != hook_count or not plan.fits() { fail Unclean {} }
-    if report.entries.size != hook_count or not report.is_clean() { fail Unclean {} }
+    total = hook_count + last_count
+    if plan.entries.size != total or not plan.fits() { fail Unclean {} }
+    if report.entries.size != total or not report.is_clean() { fail Unclean {} }
+    for entry in report.entries[hook_count..] {
+      if not entry.name.starts_with("last") or entry.wave != hook_count + 1 {
+        fail OutOfTurn { name: entry.name }
+      }
+    }
+
     if took >= 1s { fail TooSlow { took } }
   })
 }
@@ -61,6 +75,7 @@ fn main() {
   longest = Duration.from_ms(Int.max_value())
   register_and_drain("chain", 10h, chain, _ => none)
   register_and_drain("wave", 10h, wave, _ => none)
+  register_and_drain("chain and ten last hooks", 10m, chain, _ => none, last_count: 10)
   register_and_drain("chain with mixed terms", 10h, chain, mixed_terms)
   register_and_drain("wave with mixed terms", 10h, wave, mixed_terms)
   register_and_drain("chain of caps", longest, chain, falling_caps)
