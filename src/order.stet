@@ -1,5 +1,7 @@
 // Which services depend on which, and so the order in which they can drain.
 
+part proofs/order
+
 // `needs` may name services that aren't registered yet. One that isn't last is ordinary.
 pub data Service { name: Text, needs: List<Text>, is_last: Bool = false }
 
@@ -133,23 +135,89 @@ fn separate(take services: List<Service>, needed: Set<Text>) -> (List<Service>, 
 // directly or not. It has to drain before that one, so both are in the middle.
 type Stage = early | middle | late
 
+// It's ordinary, and so is all that depends on it, directly or not.
+spec fn is_early(services: [Service], at: Int) -> Bool {
+  require 0 <= at < services.size
+  decreases at
+
+  not services[at].is_last and every i in 0..at {
+    if services[i].needs.has(services[at].name) { is_early(services, i) }
+  }
+}
+
+// It's last, and so is all that it depends on, directly or not.
+spec fn is_late(services: [Service], at: Int) -> Bool {
+  require 0 <= at < services.size
+  decreases services.size - at
+
+  services[at].is_last and every i in at + 1..services.size {
+    if services[at].needs.has(services[i].name) { is_late(services, i) }
+  }
+}
+
+spec fn stage_of(services: [Service], at: Int) -> Stage {
+  require 0 <= at < services.size
+
+  if is_early(services, at) { :early } else if is_late(services, at) { :late } else { :middle }
+}
+
 // The stage of each service.
 fn Order.stages(self) -> List<Stage> {
+  claim result.size == @services.size
+  claim every at, stage in result { stage == stage_of(@services, at) }
+
   var stages = List<Stage>()
   var held_back = Set<Text>()  // The names that some last service depends on, directly or not.
-  for service in @services {
-    is_early = not service.is_last and not held_back.has(service.name)
-    stages.push(if is_early { :early } else { :middle })
-    if not is_early { held_back.extend(service.needs) }
+  for at, service in @services {
+    invariant stages.size == at
+    invariant every i, stage in stages {
+      stage == if is_early(@services, i) { :early } else { :middle }
+    }
+
+    invariant every name: Text {
+      held_back.has(name)
+        == any i in 0..at { not is_early(@services, i) and @services[i].needs.has(name) }
+    }
+
+    is_held_back = service.is_last or held_back.has(service.name)
+    stages.push(if is_held_back { :middle } else { :early })
+    if is_held_back { held_back.extend(service.needs) }
   }
 
   var middle = Set<Text>()
   for at, service in reverse @services {
+    invariant stages.size == @services.size
+    invariant every i in 0..at {
+      stages[i] == if is_early(@services, i) { :early } else { :middle }
+    }
+
+    invariant every i in at..stages.size { stages[i] == stage_of(@services, i) }
+    invariant every name: Text {
+      middle.has(name)
+        == any i in at..stages.size { stages[i] is :middle and @services[i].name == name }
+    }
+
     if service.is_last and not service.needs.any(need => middle.has(need)) { stages[at] = :late }
     if stages[at] is :middle { middle.add(service.name) }
   }
 
   stages
+}
+
+// The service at `later` has to wait for the one at `earlier`.
+spec fn waits_for(services: [Service], later: Int, earlier: Int) -> Bool {
+  require 0 <= later < services.size, 0 <= earlier < services.size
+
+  services[earlier].needs.has(services[later].name)
+    or Int(stage_of(services, earlier)) < Int(stage_of(services, later))
+}
+
+// The same, by name.
+pub spec fn follows(services: [Service], later: Str, earlier: Str) -> Bool {
+  opaque
+  any i in 0..services.size, j in 0..services.size {
+    services[i].name == earlier and services[j].name == later and waits_for(services, j, i)
+  }
 }
 
 // Groups the names into waves. Each is in the first wave that follows all of its dependents', and
@@ -169,12 +237,18 @@ pub fn Order.waves(self) -> List<List<Text>> {
   // No wave is empty, and no service could have been in an earlier one.
   claim every wave in result { not wave.is_empty() }
   claim every number in 1..result.size, name in result[number] {
-    any earlier in result[number - 1] { @waits_for(name, earlier) }
+    any earlier in result[number - 1] { follows(@services, name, earlier) }
   }
 
   claim every first in 0..result.size, second in 0..result.size {
     every dependent in result[first], dependency in result[second] {
       if depends_on(@services, dependent, dependency) { first < second }
+    }
+  }
+
+  claim every first in 0..result.size, second in 0..result.size {
+    every earlier in result[first], name in result[second] {
+      if follows(@services, name, earlier) { first < second }
     }
   }
 
@@ -194,21 +268,13 @@ pub fn Order.waves(self) -> List<List<Text>> {
     }
 
     invariant is_each_once(waves)
+    invariant waves.size == 0 or any i in 0..at { numbers[i] == waves.size - 1 }
 
     waves.grow_to(numbers[at] + 1, [])
     waves[numbers[at]].push(service.name)
   }
 
   waves
-}
-
-// Whether `earlier` depends on `name`, or is in an earlier stage.
-spec fn Order.waits_for(self, name: Str, earlier: Str) -> Bool {
-  any i, first in @services, j, second in @services {
-    first.name == earlier
-      and second.name == name
-      and (first.needs.has(name) or Int(@stages()[i]) < Int(@stages()[j]))
-  }
 }
 
 spec fn is_each_once(waves: [List<Text>]) -> Bool {
@@ -223,31 +289,62 @@ spec fn is_each_once(waves: [List<Text>]) -> Bool {
 fn Order.wave_numbers(self) -> List<Int> {
   claim result.size == @services.size
   claim every number in result { number >= 0 }
-  claim every i, dependent in @services, j, dependency in @services {
-    if dependent.needs.has(dependency.name) { result[i] < result[j] }
+  claim every j in 0..result.size, number in 0..result[j] { result.has(number) }
+  claim every i in 0..result.size, j in 0..result.size {
+    if waits_for(@services, j, i) { result[i] < result[j] }
   }
 
   claim every j, number in result {
-    number == 0 or any i in 0..result.size {
-      result[i] == number - 1 and @waits_for(@services[j].name, @services[i].name)
-    }
+    number == 0
+      or any i in 0..result.size { result[i] == number - 1 and waits_for(@services, j, i) }
   }
 
   stages = @stages()
+  proof stages_never_fall(@services)
   var numbers = List.filled(@services.size, 0), wave_count = 0
   var earliest = Map<Text, Int>()  // One more than the last wave that has a dependent of this name.
-  for stage in Stage.all {
+  for turn, stage in Stage.all {
+    invariant numbers.size == @services.size and wave_count >= 0
+    invariant fills_waves(stages, turn, 0, numbers, wave_count)
+    invariant is_earliest(@services, stages, turn, 0, numbers, earliest)
+    invariant is_in_order(@services, stages, turn, 0, numbers)
+
     first_wave = wave_count
     for at, service in @services {
+      invariant numbers.size == @services.size and 0 <= first_wave <= wave_count
+      invariant fills_waves(stages, turn, at, numbers, wave_count)
+      invariant is_earliest(@services, stages, turn, at, numbers, earliest)
+      invariant is_in_order(@services, stages, turn, at, numbers)
+      invariant every i in 0..numbers.size {
+        if Int(stages[i]) < turn { numbers[i] < first_wave }
+      }
+
+      invariant first_wave == 0
+        or any i in 0..numbers.size { Int(stages[i]) < turn and numbers[i] == first_wave - 1 }
+
       if stages[at] != stage { continue }
       number = max(earliest.get(service.name) else 0, first_wave)
       numbers[at] = number
       wave_count = max(wave_count, number + 1)
-      for need in service.needs { earliest[need] = max(earliest.get(need) else 0, number + 1) }
+      put_off(edit earliest, service.needs, number + 1)
     }
   }
 
   numbers
+}
+
+// Keeps each of `names` out of the waves before `number`.
+fn put_off(edit earliest: Map<Text, Int>, names: [Text], number: Int) {
+  claim every name: Text {
+    earliest.get(name)
+      == if names.has(name) {
+        max((old earliest).get(name) else 0, number)
+      } else {
+        (old earliest).get(name)
+      }
+  }
+
+  for name in names { earliest[name] = max(earliest.get(name) else 0, number) }
 }
 
 // The names that some service depends on, but that aren't registered. Each is listed once.
