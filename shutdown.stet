@@ -53,7 +53,8 @@ pub unique type Sequencer {
       and drained.unknown_dependencies == @order.unknown_needs()
   }
 
-// There's exactly one entry for each service, after the entries of all that depend on it.
+// There's exactly one entry for each service, after the entries of all that depend on it, and of
+// all that are in earlier stages.
 spec fn is_account_of(entries: [Entry], planned: Order) -> Bool {
   entries.size == planned.services.size
     and every entry in entries { entry.agrees_with_budget() }
@@ -63,6 +64,11 @@ spec fn is_account_of(entries: [Entry], planned: Order) -> Bool {
     and every i in 0..entries.size, j in 0..i { entries[i].name != entries[j].name }
     and every i in 0..entries.size, j in 0..entries.size {
       if order.depends_on(planned.services, entries[i].name, entries[j].name) {
+        i < j and entries[i].wave < entries[j].wave
+      }
+    }
+    and every i in 0..entries.size, j in 0..entries.size {
+      if order.follows(planned.services, entries[j].name, entries[i].name) {
         i < j and entries[i].wave < entries[j].wave
       }
     }
@@ -191,6 +197,15 @@ fn Sequencer.demands_of(self, waves: [List<Text>]) -> List<List<Demand>> {
 // The budgets that `drain(grace)` would give, if every hook used all of its own. It runs nothing,
 // and is the same after the drain. Check that it `fits()` once the program has started.
 pub fn Sequencer.plan(self, grace: Duration) -> Plan uses nothing {
+  // Its waves are the order's, as the report's are.
+  claim every entry in result.entries {
+    1 <= entry.wave <= @order.waves().size and @order.waves()[entry.wave - 1].has(entry.name)
+  }
+
+  claim every service in @order.services {
+    any entry in result.entries { entry.name == service.name }
+  }
+
   waves = @order.waves()
   plan.make(waves, @demands_of(waves), grace)
 }
@@ -247,8 +262,8 @@ pub fn Sequencer.drain(edit self, grace: Duration) -> Report uses tasks, Clock {
       entries[j].name != entries[i].name and entries[j].wave <= entries[i].wave
     }
 
-    // This wave's dependents are all in earlier ones.
-    proof dependents_are_earlier(@order.services, waves, index)
+    // All that this wave waits for is in earlier ones.
+    proof awaited_are_earlier(@order.services, waves, index)
 
     run_deadline = @runner.deadline()
     now = Clock.monotonic()
@@ -258,9 +273,10 @@ pub fn Sequencer.drain(edit self, grace: Duration) -> Report uses tasks, Clock {
     budgets = pool.share_out(remaining)
     wave = tickets.issue(index + 1, names, budgets)
 
-    // Whatever depends on a hook of this wave has had its ticket ended.
+    // Whatever depends on a hook of this wave, or is in an earlier stage, has had its ticket ended.
     spec is_in_turn = every ticket in wave, service in @order.services {
-      if service.needs.has(ticket.name) {
+      if service.needs.has(ticket.name)
+          or order.follows(@order.services, ticket.name, service.name) {
         any entry in entries { entry.name == service.name }
       }
     }
@@ -291,7 +307,7 @@ fn holds(fact: ProofOnly<Bool>) {
   proved require fact
 }
 
-proof fn dependents_are_earlier(services: [Service], waves: [List<Text>], index: Int) {
+proof fn awaited_are_earlier(services: [Service], waves: [List<Text>], index: Int) {
   require 0 <= index < waves.size
   require every service in services {
     any wave in waves { wave.has(service.name) }
@@ -299,12 +315,15 @@ proof fn dependents_are_earlier(services: [Service], waves: [List<Text>], index:
 
   require every first in 0..waves.size, second in 0..waves.size {
     every dependent in waves[first], dependency in waves[second] {
-      if order.depends_on(services, dependent, dependency) { first < second }
+      if order.depends_on(services, dependent, dependency)
+          or order.follows(services, dependency, dependent) {
+        first < second
+      }
     }
   }
 
   claim every name in waves[index], service in services {
-    if service.needs.has(name) {
+    if service.needs.has(name) or order.follows(services, name, service.name) {
       any number in 0..index { waves[number].has(service.name) }
     }
   }

@@ -220,6 +220,34 @@ pub spec fn follows(services: [Service], later: Str, earlier: Str) -> Bool {
   }
 }
 
+// What the mark promises, said without the stages.
+pub proof fn last_follows_ordinary(services: [Service]) {
+  spec has_clash = any dependent in services, dependency in services {
+    dependent.is_last and not dependency.is_last and dependent.needs.has(dependency.name)
+  }
+
+  require is_ordered(services)
+
+  claim every marked in services, ordinary in services {
+    if marked.is_last and not ordinary.is_last and (not has_clash or marked.needs.is_empty()) {
+      follows(services, marked.name, ordinary.name)
+    }
+  }
+
+  if not has_clash {
+    ordinary_is_early(services, services.size)
+    last_is_late(services, 0)
+  }
+}
+
+// With no marks, only dependencies hold a service back.
+pub proof fn unmarked_follow_only_dependents(services: [Service], later: Str, earlier: Str) {
+  require is_ordered(services), every service in services { not service.is_last }
+  claim if follows(services, later, earlier) { depends_on(services, earlier, later) }
+
+  ordinary_is_early(services, services.size)
+}
+
 // Groups the names into waves. Each is in the first wave that follows all of its dependents', and
 // all of the earlier stages'.
 pub fn Order.waves(self) -> List<List<Text>> {

@@ -30,9 +30,24 @@ Plan is Shown {
 // `demands` has the terms of each name in `waves`.
 pub fn make(waves: [List<Text>], demands: [List<Demand>], grace: Duration) -> Plan {
   proved require demands.size == waves.size
+  claim every entry in result.entries {
+    1 <= entry.wave <= waves.size and waves[entry.wave - 1].has(entry.name)
+  }
+
+  claim every names in waves, name in names {
+    any entry in result.entries { entry.name == name }
+  }
 
   var entries = List<PlanEntry>(), pool = Pool.new(demands), remaining = grace
   for index, names in waves {
+    invariant every entry in entries {
+      1 <= entry.wave <= index and waves[entry.wave - 1].has(entry.name)
+    }
+
+    invariant every number in 0..index, name in waves[number] {
+      any entry in entries { entry.name == name }
+    }
+
     budgets = pool.share_out(remaining)
     for at, name in names {
       minimum = Duration.from_ms(demands[index][at].minimum_ms)

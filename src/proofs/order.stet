@@ -11,6 +11,29 @@ proof fn stages_never_fall(services: [Service]) {
   }
 }
 
+spec fn last_needs_only_last(services: [Service]) -> Bool {
+  every dependent in services, dependency in services {
+    if dependent.is_last and dependent.needs.has(dependency.name) { dependency.is_last }
+  }
+}
+
+proof fn ordinary_is_early(services: [Service], end: Int) {
+  require last_needs_only_last(services), 0 <= end <= services.size
+  claim every at in 0..end { services[at].is_last or is_early(services, at) }
+
+  if end > 0 { ordinary_is_early(services, end - 1) }
+}
+
+proof fn last_is_late(services: [Service], start: Int) {
+  require last_needs_only_last(services), 0 <= start <= services.size
+  decreases services.size - start
+  claim every at in start..services.size {
+    if services[at].is_last { is_late(services, at) }
+  }
+
+  if start < services.size { last_is_late(services, start + 1) }
+}
+
 // Whether service `i` has its number, when `wave_numbers` has reached `at` in the stage `turn`.
 spec fn is_done(stages: [Stage], turn: Int, at: Int, i: Int) -> Bool {
   Int(stages[i]) < turn or (Int(stages[i]) == turn and i < at)
