@@ -234,10 +234,7 @@ pub proof fn last_follows_ordinary(services: [Service]) {
     }
   }
 
-  if not has_clash {
-    ordinary_is_early(services, services.size)
-    last_is_late(services, 0)
-  }
+  if not has_clash { ordinary_is_early(services, services.size) }
 }
 
 // With no marks, only dependencies hold a service back.
@@ -283,8 +280,6 @@ pub fn Order.waves(self) -> List<List<Text>> {
   numbers = @wave_numbers()
   var waves = List<List<Text>>()
   for at, service in @services {
-    invariant waves.sum(wave => wave.size) == at
-
     invariant every number, wave in waves {
       every name in wave {
         any i in 0..at { @services[i].name == name and numbers[i] == number }

@@ -40,14 +40,6 @@ pub fn make(waves: [List<Text>], demands: [List<Demand>], grace: Duration) -> Pl
 
   var entries = List<PlanEntry>(), pool = Pool.new(demands), remaining = grace
   for index, names in waves {
-    invariant every entry in entries {
-      1 <= entry.wave <= index and waves[entry.wave - 1].has(entry.name)
-    }
-
-    invariant every number in 0..index, name in waves[number] {
-      any entry in entries { entry.name == name }
-    }
-
     budgets = pool.share_out(remaining)
     for at, name in names {
       minimum = Duration.from_ms(demands[index][at].minimum_ms)

@@ -24,16 +24,6 @@ proof fn ordinary_is_early(services: [Service], end: Int) {
   if end > 0 { ordinary_is_early(services, end - 1) }
 }
 
-proof fn last_is_late(services: [Service], start: Int) {
-  require last_needs_only_last(services), 0 <= start <= services.size
-  decreases services.size - start
-  claim every at in start..services.size {
-    if services[at].is_last { is_late(services, at) }
-  }
-
-  if start < services.size { last_is_late(services, start + 1) }
-}
-
 // Whether service `i` has its number, when `wave_numbers` has reached `at` in the stage `turn`.
 spec fn is_done(stages: [Stage], turn: Int, at: Int, i: Int) -> Bool {
   Int(stages[i]) < turn or (Int(stages[i]) == turn and i < at)
