@@ -220,21 +220,25 @@ pub spec fn follows(services: [Service], later: Str, earlier: Str) -> Bool {
   }
 }
 
+spec fn last_needs_only_last(services: [Service]) -> Bool {
+  every dependent in services, dependency in services {
+    if dependent.is_last and dependent.needs.has(dependency.name) { dependency.is_last }
+  }
+}
+
 // What the mark promises, said without the stages.
 pub proof fn last_follows_ordinary(services: [Service]) {
-  spec has_clash = any dependent in services, dependency in services {
-    dependent.is_last and not dependency.is_last and dependent.needs.has(dependency.name)
-  }
-
   require is_ordered(services)
 
   claim every marked in services, ordinary in services {
-    if marked.is_last and not ordinary.is_last and (not has_clash or marked.needs.is_empty()) {
+    if marked.is_last
+        and not ordinary.is_last
+        and (last_needs_only_last(services) or marked.needs.is_empty()) {
       follows(services, marked.name, ordinary.name)
     }
   }
 
-  if not has_clash { ordinary_is_early(services, services.size) }
+  if last_needs_only_last(services) { ordinary_is_early(services, services.size) }
 }
 
 // With no marks, only dependencies hold a service back.

@@ -11,12 +11,6 @@ proof fn stages_never_fall(services: [Service]) {
   }
 }
 
-spec fn last_needs_only_last(services: [Service]) -> Bool {
-  every dependent in services, dependency in services {
-    if dependent.is_last and dependent.needs.has(dependency.name) { dependency.is_last }
-  }
-}
-
 proof fn ordinary_is_early(services: [Service], end: Int) {
   require last_needs_only_last(services), 0 <= end <= services.size
   claim every at in 0..end { services[at].is_last or is_early(services, at) }
