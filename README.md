@@ -1,8 +1,8 @@
 # shutdown
 A Stet package that drains a program's services before the program is killed. Each service registers
 a hook, with the names of the services that it depends on. At shutdown the hooks run in waves,
-dependents first, each within its share of the grace. A hook can say how much time it needs. One
-that overruns is abandoned and reported, and the rest still drain.
+dependents first, each within its share of the grace. A hook can say how much time it needs,
+and that it should go last. One that overruns is abandoned and reported, and the rest still drain.
 
 ## Using it
 Add the package with `stet add DIR acme/shutdown`, using any scope in place of `acme`, and write
@@ -26,6 +26,10 @@ fn main() -> u8 {
     hooks.register_with("jobs", ["database"], Terms { minimum: 8s, weight: 3 }, finish_jobs)
     hooks.register_with("database", [], Terms { cap: 1s }, _ => Console.print("the pool is closed"))
 
+    // The log goes after the others, though none of them names it.
+    log_terms = Terms { minimum: 1s, cap: 1s }
+    hooks.register_with("log", [], log_terms, _ => Console.print("log flushed"), is_last: true)
+
     // Find out now, and not at shutdown, if the grace is too short.
     plan = hooks.plan(grace)
     Console.print("{plan}")
@@ -47,6 +51,7 @@ Build it with `stet build demo/main.stet -o tmp/demo`, run `tmp/demo`, and press
 | `scope(f)` | Calls `f` with an empty sequencer. Hooks last only as long as this call. |
 | `hooks.register(name, depends_on, hook)` | Stores a hook, which is given its budget and may wait, do I/O, and fail with anything printable. Services can register in any order. It fails with `Refusal.cycle(path)`, `Refusal.duplicate(name)` or `AlreadyDrained`, and then changes nothing. |
 | `hooks.register_with(name, depends_on, terms, hook)` | The same, with `Terms`. It can also fail with `BadTerm { name, term }`, which is checked after a late call and a taken name, and before a cycle. |
+| `is_last: true` | An optional last argument of either call, which makes the hook drain after the ordinary ones. |
 | `hooks.plan(grace)` | Returns the `Plan` for that grace. It runs nothing, and is the same after the drain. |
 | `plan.entries` | Each hook's `name`, `wave`, `minimum` and `budget`, by wave and then by name. |
 | `plan.fits()` | Says whether no budget is zero or below its minimum. |
@@ -55,6 +60,20 @@ Build it with `stet build demo/main.stet -o tmp/demo`, run `tmp/demo`, and press
 | `report.entries` | Each hook's `name`, `wave`, `budget`, `elapsed` and `outcome`, which is `:finished`, `:failed(message)` or `:abandoned(reason)`. |
 | `report.outcome(name)` | One hook's outcome. |
 | `report.is_clean()` | Says whether every hook finished and every dependency was known. |
+
+### Going last
+Mark a log flush or a metrics exporter with `is_last: true`, so that it sends on what the other
+hooks wrote while draining. Unmarked hooks are ordinary. The last hooks' wave follows straight on
+from the ordinary waves. Any hook may still depend on a last one, even another last hook.
+
+The mark changes only the order. A last hook shares the grace by its terms, and is abandoned if it
+overruns. **Give it a minimum,** or it gets nothing when the others' minimums take all the time.
+
+**A last hook still drains before an ordinary one that it depends on,** so it misses what that one
+writes. In general, there are three stages, and each one's waves follow those of the one before:
+1. The ordinary hooks that no last hook needs, directly or not.
+2. The last hooks that need ordinary ones, and those ordinary ones, dependents first.
+3. The last hooks that need no ordinary one.
 
 ### How the grace is shared
 `Terms` may give any of these. Times are first rounded down to a millisecond.
@@ -76,12 +95,13 @@ So without terms, the shares are equal. A wave's hooks run side by side, and eac
 its own deadline. Time that a wave doesn't use goes to the later ones.
 
 The plan supposes that every hook uses its whole budget, so that each wave lasts as long as its
-largest. The program above prints this one. If web then takes 2 s, jobs gets 22 s.
+largest. The program above prints this one. If web then takes 2 s, jobs gets 21 s.
 
 ```
-wave 1: web (4000 ms)
-wave 2: jobs (20000 ms)
+wave 1: web (3750 ms)
+wave 2: jobs (19250 ms)
 wave 3: database (1000 ms)
+wave 4: log (1000 ms)
 ```
 
 **Real delays can make a budget smaller than planned,** so leave a margin. They include the
@@ -100,8 +120,8 @@ its neighbors start late. Nor does the plan know of a deadline that would shorte
   Stet only lets a package's work outlast a cancel or a deadline by 5 s. So if one reaches the call
   of `scope`, the hooks share what's left of those 5 s, even if the drain is `uncanceled`.
 - **An abandoned hook may still be cleaning up** while its dependencies drain, if it's inside
-  `as_cleanup` or `tasks.uncanceled`. `drain` doesn't wait for that, but `scope` does, however long
-  it takes, so print the report inside the scope.
+  `as_cleanup` or `tasks.uncanceled`. `drain` and the last hooks don't wait for that, but `scope`
+  does, however long it takes, so print the report inside the scope.
 - **An interrupted hook has a tenth of its budget, and at most 100 ms, to reach its cleanup.** Then
   it's stopped. If a rollback has to run even when another hook is holding the core, make it the
   `cleanup` of a value that the hook holds from the start.
@@ -124,14 +144,17 @@ its neighbors start late. Nor does the plan know of a deadline that would shorte
 - The registered services never form a cycle. A hook is refused only if the drain has happened, its
   name is taken, a term is out of range, or it closes a real cycle, and for the first of those that
   applies. The refusal names the term or spells out the cycle, and changes nothing.
-- Registering stores a hook under its name, with just the dependencies and terms given, and touches
-  no other. Until the drain, every service has a hook and every hook has a service.
-- Each service is in exactly one wave, which is the earliest that follows all its dependents'. No
-  wave is empty.
+- Registering stores a hook under its name, with just the dependencies, terms and mark given, and
+  touches no other. Until the drain, every service has a hook and every hook has a service.
+- Each service is in exactly one wave, which is the earliest that follows all its dependents' and
+  all of the earlier stages'. No wave is empty. With no marks, only its dependents hold it back.
+- Every last hook is in a later wave than every ordinary one, unless some last hook depends on an
+  ordinary one. Even then, that's so for each last hook that has no dependencies.
+- The plan and the drain put each hook in the same wave.
 - A drain gives each hook exactly one turn, and always finds the hook whose turn it is. Afterward no
   hooks are left, and a second drain changes nothing and returns the same report.
-- A wave's turn comes only once every hook that depends on one of its own has been entered in the
-  report, as finished, failed or abandoned.
+- A wave's turn comes only once every hook that depends on one of its own, or is in an earlier
+  stage, has been entered in the report, as finished, failed or abandoned.
 - A wave's budgets are the shares that the four steps above end with, among its hooks and all those
   of later waves. Without terms, they're equal.
 - No budget passes its cap. If the minimums fit in the time that's being shared, each hook in the
@@ -139,7 +162,7 @@ its neighbors start late. Nor does the plan know of a deadline that would shorte
 - A wave's budgets never sum past what's left of the grace by the clock's reading as the wave begins,
   given that the monotonic clock doesn't go backward.
 - With more time to share, no hook gets less, and none leaves less after using its whole budget.
-  That's why a drain without delays keeps up with its plan, but the plan itself is only tested.
+  That's why a drain without delays keeps up with its plan, whose budgets are only tested.
 - The report has exactly one entry for each hook, with its wave, after its dependents' entries. A
   hook whose measured time reaches its budget is reported as abandoned. It's `:no_time` if and only
   if its budget was zero.
@@ -165,10 +188,11 @@ it's started in. That covers:
 
 So are that the whole grace is shared out unless a deadline is sooner, that a hook really has all of
 its budget, what a cancel does, `unknown_dependencies()`, the report's text, `outcome` and
-`is_clean`, and the plan's entries, text and `fits`.
+`is_clean`, and the plan's budgets, minimums, order, text and `fits`.
 
-Generated programs, with terms and without, are compared with a plain model and with their plans,
-and canceled at generated times. One is simulated with reordered tasks and killed hooks. Those tests
-are run again from an app that imports the package, since the runtime treats a package's code
-differently. Scripts run real programs whose hooks hang, spin, panic, use several cores, roll back
-and compute in their cleanups, and send some of them SIGTERM. Another times 5,000 hooks with terms.
+Generated programs, with and without terms and marks, are compared with a plain model and with their
+plans, and canceled at generated times. One is simulated with reordered tasks and killed hooks.
+Those tests are run again from an app that imports the package, since the runtime treats a package's
+code differently. Scripts run real programs whose hooks hang, spin, panic, use several cores, roll
+back and compute in their cleanups, and send some of them SIGTERM. Another times 5,000 hooks, with
+terms and with last hooks.
