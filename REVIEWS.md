@@ -1,0 +1,38 @@
+# Reviews
+
+## 2027-01-07, after last hooks were added (df7d020)
+**No bug found.** Everything was tried from apps that import the package, on the real runtime.
+- 20,000 random programs with marks, terms, cycles, repeated names and unknown dependencies, against
+  a separate model with exact fractions. Refusals, plans, `fits` and the drain's waves all agreed.
+- Hooks that hang, poll forever, fail, panic, overflow the stack, use a helper thread, run a child,
+  save files, have deadlines and races of their own, or drain a sequencer of their own.
+- Hooks that wake at the same instant, odd names, and drains under a deadline and in a cleanup.
+- A wave of 10,000 sleeping hooks, a wave of 2,000 stuck ones, and a chain of 300 stuck ones.
+- Drains of up to 70 s after SIGTERM, a second SIGTERM, a drain beside `http.serve` and one after
+  it, and the README's example.
+
+### For the owner to decide
+README.md or NOTES.md names each of these gaps. Each was reproduced, and could hurt a user.
+1. **A last hook can go before an ordinary one that it doesn't depend on, and the report is clean.**
+   db depends on net. log is last and depends on net, and metrics is last and depends on db. The
+   waves are log and metrics, then db, then net. So log closes before db starts, and db's final
+   lines are lost, as in the ticket's complaint. The order metrics, db, log, net would keep every
+   dependency. A last hook also misses what its own dependencies write (NOTES.md's open question).
+2. **A minimum doesn't protect the log from a hook that overruns while computing.** The grace is
+   1 s, log is last with a minimum and a cap of 50 ms, and the plan fits. web sleeps for 900 ms and
+   then loops without yielding. It's stopped at 1,048 ms, and log is never started. A loop in a
+   cleanup costs more: of a 3 s grace, web took 2,997 ms on a budget of 1,499, and left log 1 ms.
+3. **The log doesn't wait for an abandoned hook's cleanup.** db overruns, and rolls back for 100 ms
+   in `as_cleanup`. The log closes first, so it misses the rollback's lines.
+4. **After SIGTERM, a second of computing ends a hook that's well within its budget.** With
+   `Signal.wait_for_term`, db computes for 1.5 s without yielding. It's `:preempted` at 1,001 of
+   24,949 ms, though its minimum is 8 s.
+5. **A hook that computes within its budget can make its neighbor overrun.** cache has a cap of
+   100 ms, and saves a file in 1 ms. Beside a hook that computes for 300 ms, it was stopped inside
+   the save, with over 24 s of the grace unused.
+6. **One large minimum keeps hooks without one from starting, even if the time goes unused.** The
+   grace is 1 s, and web depends on jobs, whose minimum is 1 s. Both take 1 ms. web is never started,
+   and the drain ends after 1 ms. A last hook without a minimum is skipped if jobs uses its budget.
+7. **Two things escape the sequencer.** A panic in a shared port's editing method ends the process,
+   with no log flush and no report. A hook that starts a 3 s run is reported as finished at once,
+   and the log closes while the run is still going.
