@@ -140,55 +140,58 @@ its neighbors start late. Nor does the plan know of a deadline that would shorte
   about a second to register. It drained in about 30 ms, or up to about 100 ms with terms.
 
 ## How it's checked
-**Proved,** for any services, any grace and any readings of the clock, of calls that return:
-- The registered services never form a cycle. A hook is refused only if the drain has happened, its
-  name is taken, a term is out of range, or it closes a real cycle, and for the first of those that
-  applies. The refusal names the term or spells out the cycle, and changes nothing.
+**Proved,** for any services, any grace and any readings of the clock. The proofs say what's true
+when a call returns, and not that it will return.
+- The registered services never form a cycle.
+- A hook is refused only if the drain has happened, its name is taken, a term is out of range, or it
+  closes a real cycle. The refusal gives the first of those reasons that applies, names the term or
+  spells out the cycle, and changes nothing.
 - Registering stores a hook under its name, with just the dependencies, terms and mark given, and
-  touches no other. Until the drain, every service has a hook and every hook has a service.
-- Each service is in exactly one wave, which is the earliest that follows all its dependents' and
-  all of the earlier stages'. No wave is empty. With no marks, only its dependents hold it back.
-- Every last hook is in a later wave than every ordinary one, unless some last hook depends on an
-  ordinary one. Even then, that's so for each last hook that has no dependencies.
+  touches no other hook.
+- Each hook is in exactly one wave: the earliest that comes after all of its dependents, and after
+  the earlier stages (see "Going last"). With no last hooks, only its dependents hold it back. No
+  wave is empty.
+- If no last hook depends on an ordinary one, every last hook is in a later wave than every ordinary
+  one. For a last hook with no dependencies, that holds whatever the others depend on.
 - The plan and the drain put each hook in the same wave.
-- A drain gives each hook exactly one turn, and always finds the hook whose turn it is. Afterward no
-  hooks are left, and a second drain changes nothing and returns the same report.
-- A wave's turn comes only once every hook that depends on one of its own, or is in an earlier
-  stage, has been entered in the report, as finished, failed or abandoned.
-- A wave's budgets are the shares that the four steps above end with, among its hooks and all those
-  of later waves. Without terms, they're equal.
-- No budget passes its cap. If the minimums fit in the time that's being shared, each hook in the
-  wave gets at least its own, and the wave leaves enough for the later ones'.
-- A wave's budgets never sum past what's left of the grace by the clock's reading as the wave begins,
-  given that the monotonic clock doesn't go backward.
-- With more time to share, no hook gets less, and none leaves less after using its whole budget.
-  That's why a drain without delays keeps up with its plan, whose budgets are only tested.
-- The report has exactly one entry for each hook, with its wave, after its dependents' entries. A
-  hook whose measured time reaches its budget is reported as abandoned. It's `:no_time` if and only
-  if its budget was zero.
-- The verdict on a hook that ended in time is an overrun only if the limit on CPU time stopped it,
-  and a cancel only if it was interrupted. Passing that verdict to the report is only tested.
+- A drain gives each hook exactly one turn, which is its chance to run. A second drain changes
+  nothing, and returns the same report.
+- A hook's turn comes only once the report has its dependents, and the hooks of the earlier stages,
+  as finished, failed or abandoned.
+- A wave's budgets never add up to more than the grace that's left as it begins, provided that the
+  monotonic clock doesn't go backward.
+- The time that a drain shares out is divided by the four steps in "How the grace is shared".
+  Without terms, the shares are equal.
+- No budget passes its cap. If the minimums fit in the time that's shared, each budget in the wave
+  is at least its hook's minimum, and together they leave enough for the later hooks' minimums.
+- With more time to share, no hook gets a smaller budget, or leaves less time by using all of it.
+- The report has exactly one entry for each hook, with its wave, after its dependents' entries.
+- A hook whose measured time reaches its budget is reported as abandoned. The reason is `:no_time`
+  if and only if its budget was zero.
 - The report's unknown dependencies are exactly the names that are depended on but not registered,
   each once.
 
-`register` and `register_with` are generic, so their proofs are for the hooks of this repository's
-programs. They never call the hook that they're given.
+`register` and `register_with` are generic, so they're proved for the hooks in this repository, and
+not for yours. They only store a hook, and never call it.
 
-**Checked by the compiler:** each hook's ticket ends exactly once, as finished or abandoned. A
-stored hook can't be copied, and starting it uses it up. Asking for the plan changes nothing, and
-uses no port, not even the clock.
+**Checked by the compiler:** each turn ends exactly once, and a stored hook can't be started twice.
+Asking for the plan changes nothing, and uses no port, not even the clock.
 
-**Only tested:** what happens inside a turn, since no proof sees into a stored hook or the run that
-it's started in. That covers:
-- that the turn calls the code that was registered, once, with its budget
+**Only tested:** what happens inside a turn, since no proof sees into a running hook. That covers:
+- that the turn calls the code that was registered, once, and that it really has all of its budget
 - that a hook is only entered in the report once it has really ended or been given up on
-- measuring its time, noticing that it was interrupted, stopping it at its own deadline, and the
-  reason that's reported
+- measuring its time, noticing that it was interrupted, and stopping it at its own deadline
+- that the report gives the right outcome and reason. One step of that is proved: a hook that's seen
+  to end in time is judged to have overrun only if the limit on CPU time stopped it, and to have
+  been canceled only if it was interrupted.
 - that the others still drain after one overruns, fails or crashes, within the limits given above
 
-So are that the whole grace is shared out unless a deadline is sooner, that a hook really has all of
-its budget, what a cancel does, `unknown_dependencies()`, the report's text, `outcome` and
-`is_clean`, and the plan's budgets, minimums, order, text and `fits`.
+These are only tested too:
+- that the drain shares out all of the grace that's left, unless a deadline is sooner
+- that a drain without delays gives each hook at least what the plan showed
+- the plan's budgets, minimums, order, text and `fits`
+- the default terms, what a cancel does, and `unknown_dependencies()`
+- the report's text, `outcome` and `is_clean`
 
 Generated programs, with and without terms and marks, are compared with a plain model and with their
 plans, and canceled at generated times. One is simulated with reordered tasks and killed hooks.
