@@ -1,0 +1,22 @@
+# For scripts that try the package from an app that has added it, as a user's has. The runtime gives
+# a package fewer rights than it gives this project's own code. Sourcing this leaves you in the app.
+package=$PWD
+work=$(mktemp -d)
+trap 'rm -rf "$work"' EXIT
+
+stet new "$work/app" tool empty
+cd "$work/app"
+stet add "$package" acme/shutdown
+echo '  may use Clock, tasks' >> package.stet
+mkdir tests
+
+# Copies the package's file $1 into the app's tests/.
+copy_in() {
+  sed 's|^import shutdown|import acme/shutdown|' "$package/$1" > "tests/${1##*/}"
+}
+
+# Builds the package's program $1 in the app, as $work/$2.
+build_in_app() {
+  copy_in "$1"
+  stet build "tests/${1##*/}" -o "$work/$2"
+}
