@@ -1,0 +1,73 @@
+// How long a hook's uncanceled work gets, once something has interrupted the code around it.
+// test/imported.sh runs this in an app that imports the package.
+
+import shutdown { Terms }
+import sim
+import tasks
+
+// What interrupts the hook: something of its own, or the sequencer.
+type Interruption = time_limit | cancel | failed_sibling | race | deadline | canceled_drain
+
+shared port Progress = Work { note, stopped_at }
+
+type Work { stopped_at: MonotonicTime? = none }
+
+fn Work.note(edit self, at: MonotonicTime) { @stopped_at = at }
+fn Work.stopped_at(self) -> MonotonicTime? { @stopped_at }
+
+with Progress = Work {}
+
+data Broken {}
+
+fn wait(time: Duration) { _ = tasks.sleep(time) }
+
+fn work(time: Duration, is_rollback: Bool) {
+  if is_rollback { wait(forever) }
+  tasks.uncanceled(1m, () => {
+    wait(time)
+    Progress.note(Clock.monotonic())
+  })
+}
+
+fn interrupt(how: Interruption, delay: Duration, f: fn()) {
+  match how {
+    :time_limit => tasks.limit_waits(delay, f)
+    :cancel => tasks.cancel_when(f, () => wait(delay))
+    :failed_sibling => {
+      _ = tasks.all(f, () => {
+        wait(delay)
+        fail Broken {}
+      }) catch _ {}
+    }
+    :race => { _ = tasks.race(f, () => wait(delay)) }
+    :deadline | :canceled_drain => f()
+  }
+}
+
+type Tenths = Int where 1 <= it <= 200
+
+test "uncanceled work gets all of its time, and the scope waits for it" (
+  how: Interruption,
+  delay_tenths: Tenths,
+  work_tenths: Tenths,
+  is_rollback: Bool,
+) {
+  sim.set_max_delay(0ms)
+  delay = 100ms * delay_tenths
+  time = 100ms * work_tenths
+  began = Clock.monotonic()
+  shutdown.scope((edit hooks) => {
+    terms = Terms { cap: if how is :deadline { delay } else { 1h } }
+    hooks.register_with(
+      "jobs",
+      [],
+      terms,
+      _ => interrupt(how, delay, () => work(time, is_rollback)),
+    )
+    cancel_after = if how is :canceled_drain { delay } else { forever }
+    _ = tasks.cancel_when(() => hooks.drain(1h), () => wait(cancel_after))
+  })
+
+  done_after = if is_rollback { delay + time } else { time }
+  expect Progress.stopped_at() == began + done_after
+}
