@@ -7,6 +7,10 @@
   a new failure on `register`, which existing callers don't handle, since it's no cycle (rule 4).
   If several last hooks depend on ordinary ones, none of them waits for those that the others need,
   since two of them could then be waiting for each other.
+- **Is it enough that only a trusted package gives uncanceled work more than 5 s?** Stet sets that
+  limit on the runs of any scope that a restricted package opens, and leaves no sign of it. Running
+  hooks as plain tasks would lift it, but then one stuck cleanup would keep `drain` from reporting.
+  Having the app call `runs.scope` would too, but every caller of `scope` would have to change.
 
 ## Rules that must always hold
 1. My hook never starts before every hook that depends on it has finished or been abandoned.
@@ -18,7 +22,9 @@
    reported. The exceptions are a panic that ends the process, and a run that the hook starts.
 4. A dependency cycle is refused when it's registered, and nothing else is refused as one.
 5. My hook runs at most once.
-6. The report says what happened to every hook, and never calls an interrupted one finished.
+6. The report says what happened to every hook, and never calls one that was cut short finished.
+   The exception is what the hook's own time limits and cancels cut short, which includes its
+   uncanceled work 5 s after one (README.md, "Shielded work").
 7. Whenever the minimums of the hooks still to run fit in the remaining grace, each hook in the wave
    gets at least its minimum, and the wave's budgets leave enough for the later hooks' minimums.
 8. No budget passes its hook's cap.

@@ -108,6 +108,40 @@ wave 4: log (1000 ms)
 sequencer's own time, a busy machine, and a hook that holds the core, even within its budget, since
 its neighbors start late. Nor does the plan know of a deadline that would shorten the drain.
 
+### Shielded work
+**In a hook, `tasks.uncanceled` work is cut off 5 s after the code around it is interrupted,**
+whatever time it asked for, and however much budget is left. Stet sets that limit on all that a
+package runs in the background. The 5 s count from the first of these, even if the work begins later:
+- The end of a `tasks.limit_waits` or `tasks.within` that's around the work, inside the hook.
+- A cancel that reaches the work from inside the hook, as from `tasks.cancel_when`, the end of a
+  `tasks.race`, or a failure on another side of `tasks.all`. This one doesn't count for work that
+  begins after the cancel, in the task that made that call.
+- The hook's deadline, or a cancel of the drain. So an abandoned hook's rollback has 5 s.
+- A cancel or a deadline that reaches the call of `scope`.
+
+**In the first two cases, the sequencer can't see that work was cut off.** If the hook then returns
+within its budget, it's reported as finished, and the report can be clean. The work's own waits do
+return `:timed_out` or `:canceled`, so have the hook fail if they do.
+
+To avoid the limit, keep shielded work outside the hook's own time limits and cancels. This hook
+takes jobs for a second, and the one in hand gets its 20 s, if the budget is that long.
+
+```stet
+fn take_jobs() {
+  end = Clock.monotonic() + 1s
+  while Clock.monotonic() < end and not tasks.is_canceled() {
+    // The limit is around the wait for a job, and not around the job.
+    job = tasks.limit_waits(end - Clock.monotonic(), next_job) else return
+    tasks.uncanceled(20s, () => run_job(job))
+  }
+}
+```
+
+**To lift the limit, trust the package.** Write `trusted` at the end of its entry in package.stet, in
+place of the `may use` line. Uncanceled work then gets all the time that it asked for, and so does a
+long rollback. That gives the package all of your program's rights. `as_cleanup` still has just 5 s,
+as it does anywhere.
+
 ### Things to know
 - **Provide the ports that hooks use outside `scope`.** A hook can't change what it captures, so it
   reaches its service through a shared port, as the demo's does.
@@ -121,7 +155,7 @@ its neighbors start late. Nor does the plan know of a deadline that would shorte
   of `scope`, the hooks share what's left of those 5 s, even if the drain is `uncanceled`.
 - **An abandoned hook may still be cleaning up** while its dependencies drain, if it's inside
   `as_cleanup` or `tasks.uncanceled`. `drain` and the last hooks don't wait for that, but `scope`
-  does, however long it takes, so print the report inside the scope.
+  waits until it has ended or been cut off (see "Shielded work"), so print the report in the scope.
 - **An interrupted hook has a tenth of its budget, and at most 100 ms, to reach its cleanup.** Then
   it's stopped. If a rollback has to run even when another hook is holding the core, make it the
   `cleanup` of a value that the hook holds from the start.
@@ -178,7 +212,9 @@ not for yours. They only store a hook, and never call it.
 Asking for the plan changes nothing, and uses no port, not even the clock.
 
 **Only tested:** what happens inside a turn, since no proof sees into a running hook. That covers:
-- that the turn calls the code that was registered, once, and that it really has all of its budget
+- that the turn calls the code that was registered, once, and that the sequencer doesn't interrupt it
+  before its budget is spent
+- how long shielded work gets, in an app that trusts the package and in one that doesn't
 - that a hook is only entered in the report once it has really ended or been given up on
 - measuring its time, noticing that it was interrupted, and stopping it at its own deadline
 - that the report gives the right outcome and reason. One step of that is proved: a hook that's seen

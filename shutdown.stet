@@ -84,6 +84,9 @@ AlreadyDrained is Shown {
 // Calls `f` with an empty sequencer. Provide the ports that the hooks use outside this call.
 //
 // It returns once `f` has, and any abandoned hook that's still cleaning up has ended.
+//
+// Careful: unless the app trusts this package, a hook's `tasks.uncanceled` work is cut off 5 s
+// after any cancel or deadline around it, even the hook's own, and the report may not show that.
 pub fn scope<R: Owned, E>(f: scope fn(edit Sequencer) -> R fails E) -> R fails E uses tasks {
   runner.scope(wave_runner => {
     var sequencer = Sequencer { runner: wave_runner }

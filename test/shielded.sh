@@ -2,7 +2,9 @@
 # Checks on the real clock how long a hook's uncanceled work gets, in an app that imports the package.
 set -e
 . test/support/app.sh
-build_in_app tests/shielded.stet shielded
+build_in_app tests/shielded.stet restricted
+trust_package
+build_in_app tests/shielded.stet trusted
 
 # Runs the program $1 in the mode $2, and compares what it prints and saves with standard input.
 check() {
@@ -12,13 +14,35 @@ check() {
   diff - "$work/out"
 }
 
-check shielded inside_limit <<'END'
+# README.md's hook saves its job.
+check_readme_shows tests/shielded.stet take_jobs
+check restricted outside_limit <<'END'
 at 8 s of 25: finished
 the scope ended at 8 s
 saved
 END
 
-check shielded rollback <<'END'
+# This is the limit that README.md gives: 5 s after the hook's own time limit, or its deadline.
+check restricted inside_limit <<'END'
+at 6 s of 25: finished
+the scope ended at 6 s
+lost
+END
+
+check restricted rollback <<'END'
+at 1 s of 1: abandoned: it overran its budget
+the scope ended at 6 s
+lost
+END
+
+# A trusted package has no such limit.
+check trusted inside_limit <<'END'
+at 8 s of 25: finished
+the scope ended at 8 s
+saved
+END
+
+check trusted rollback <<'END'
 at 1 s of 1: abandoned: it overran its budget
 the scope ended at 8 s
 saved

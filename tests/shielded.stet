@@ -15,6 +15,22 @@ fn work_inside_limit() {
   })
 }
 
+// There's always one waiting.
+fn next_job() -> Duration? {
+  if tasks.sleep(1ms) is :woke { 8s } else { none }
+}
+
+fn run_job(job: Duration) { save_after(job) }
+
+fn take_jobs() {
+  end = Clock.monotonic() + 1s
+  while Clock.monotonic() < end and not tasks.is_canceled() {
+    // The limit is around the wait for a job, and not around the job.
+    job = tasks.limit_waits(end - Clock.monotonic(), next_job) else return
+    tasks.uncanceled(20s, () => run_job(job))
+  }
+}
+
 fn roll_back_at_deadline() {
   _ = tasks.sleep(forever)
   tasks.uncanceled(20s, () => save_after(7s))
@@ -37,6 +53,7 @@ fn drain_and_print(terms: Terms, hook: concurrent fn()) {
 fn main() {
   match Env.args() {
     ["inside_limit"] => drain_and_print(Terms {}, work_inside_limit)
+    ["outside_limit"] => drain_and_print(Terms {}, take_jobs)
     ["rollback"] => drain_and_print(Terms { cap: 1s }, roll_back_at_deadline)
     else => panic("test/shielded.sh passes one of those")
   }

@@ -1,9 +1,12 @@
 // How long a hook's uncanceled work gets, once something has interrupted the code around it.
-// test/imported.sh runs this in an app that imports the package.
+// README.md gives the limit, under "Shielded work".
 
 import shutdown { Terms }
 import sim
 import tasks
+
+// test/imported.sh sets this, for an app that has added the package and doesn't trust it.
+const is_restricted = false
 
 // What interrupts the hook: something of its own, or the sequencer.
 type Interruption = time_limit | cancel | failed_sibling | race | deadline | canceled_drain
@@ -46,11 +49,12 @@ fn interrupt(how: Interruption, delay: Duration, f: fn()) {
 
 type Tenths = Int where 1 <= it <= 200
 
-test "uncanceled work gets all of its time, and the scope waits for it" (
+test "uncanceled work gets its time, up to Stet's limit, and the scope waits for it" (
   how: Interruption,
   delay_tenths: Tenths,
   work_tenths: Tenths,
   is_rollback: Bool,
+  is_in_subtask: Bool,
 ) {
   sim.set_max_delay(0ms)
   delay = 100ms * delay_tenths
@@ -58,16 +62,25 @@ test "uncanceled work gets all of its time, and the scope waits for it" (
   began = Clock.monotonic()
   shutdown.scope((edit hooks) => {
     terms = Terms { cap: if how is :deadline { delay } else { 1h } }
-    hooks.register_with(
-      "jobs",
-      [],
-      terms,
-      _ => interrupt(how, delay, () => work(time, is_rollback)),
-    )
+    hooks.register_with("jobs", [], terms, _ => interrupt(how, delay, () => {
+      if is_in_subtask {
+        tasks.each_index(1, _ => work(time, is_rollback))
+      } else {
+        work(time, is_rollback)
+      }
+    }))
+
     cancel_after = if how is :canceled_drain { delay } else { forever }
     _ = tasks.cancel_when(() => hooks.drain(1h), () => wait(cancel_after))
   })
 
   done_after = if is_rollback { delay + time } else { time }
-  expect Progress.stopped_at() == began + done_after
+  is_exempt = is_rollback and not is_in_subtask and how is :cancel | :failed_sibling | :race
+  stopped_after = if is_restricted and not is_exempt {
+    min(done_after, delay + 5s)
+  } else {
+    done_after
+  }
+
+  expect Progress.stopped_at() == began + stopped_after
 }

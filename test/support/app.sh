@@ -20,3 +20,16 @@ build_in_app() {
   copy_in "$1"
   stet build "tests/${1##*/}" -o "$work/$2"
 }
+
+# Makes the package's entry `trusted`, in place of its grants.
+trust_package() {
+  sed '/may use Clock, tasks/d; s|^package acme/shutdown .*|& trusted|' package.stet > "$work/entry"
+  mv "$work/entry" package.stet
+}
+
+# Fails unless README.md shows the function $2 just as the package's file $1 has it.
+check_readme_shows() {
+  sed -n "/^fn $2[(<]/,/^}/p" "$package/$1" > "$work/tested"
+  test -s "$work/tested"
+  sed -n "/^fn $2[(<]/,/^}/p" "$package/README.md" | diff "$work/tested" -
+}
