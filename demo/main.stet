@@ -1,5 +1,6 @@
 // A pretend server. It serves requests until SIGTERM or Ctrl-C, and then drains within 2 seconds.
 // One of its jobs is stuck, so the job runner is abandoned, and the database still closes.
+// With the argument `fail`, the server fails after its first request.
 
 import net { Signal }
 import shutdown { Sequencer }
@@ -25,10 +26,17 @@ fn ListenerState.finish(edit self) {
 fn ListenerState.close(edit self) { @is_open = false }
 fn ListenerState.is_idle(self) -> Bool { not @is_busy }
 
+data ListenerBroke {}
+
+ListenerBroke is Shown {
+  fn text(self) -> Text { "the listener broke" }
+}
+
 fn serve() {
   while not tasks.is_canceled() and Listener.accept() {
     _ = tasks.sleep(100ms)  // This stands in for a request.
     Listener.finish()
+    if Env.args() is ["fail"] { fail ListenerBroke {} }
   }
 }
 
