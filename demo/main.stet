@@ -2,9 +2,9 @@
 // One of its jobs is stuck, so the job runner is abandoned, and the database still closes.
 // With the argument `fail`, the server fails after its first request.
 
-import net { Signal }
 import shutdown { Sequencer }
 import tasks
+import ./layout
 
 // The listener and its hook are different tasks, so they share their state through a port.
 shared port Listener = ListenerState { accept, finish, close, is_idle }
@@ -32,7 +32,10 @@ ListenerBroke is Shown {
   fn text(self) -> Text { "the listener broke" }
 }
 
+// It goes on serving until its hook closes it.
 fn serve() {
+  _ = tasks.sleep(1ms)  // By now the signal is being caught.
+  Console.print("Serving. Press Ctrl-C to stop.")
   while not tasks.is_canceled() and Listener.accept() {
     _ = tasks.sleep(100ms)  // This stands in for a request.
     Listener.finish()
@@ -52,23 +55,14 @@ fn drain_jobs(budget: Duration) {
   _ = tasks.sleep(1h)
 }
 
-fn drain_on_signal(edit hooks: Sequencer) -> shutdown.Report {
+fn register(edit hooks: Sequencer) {
   // Services can register in any order.
   hooks.register("database", [], _ => Console.print("database: closed"))
   hooks.register("web", ["jobs", "database"], _ => drain_web())
   hooks.register("jobs", ["database"], drain_jobs)
-
-  // The wait starts first, so the signal is being caught by the time that this prints.
-  _ = tasks.all(() => Console.print("Serving. Press Ctrl-C to stop."), () => Signal.wait_for_term())
-  hooks.drain(2s)
 }
 
 fn main() -> u8 {
   // The ports that hooks use are provided outside the scope.
-  with Listener = ListenerState {} {
-    // The listener goes on serving until its hook closes it.
-    (report, _) = tasks.all(() => shutdown.scope(drain_on_signal), serve)
-    Console.print("{report}")
-    if report.is_clean() { 0 } else { 1 }
-  }
+  with Listener = ListenerState {} { layout.serve_and_drain(2s, register, serve) }
 }

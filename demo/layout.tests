@@ -1,0 +1,83 @@
+import sim
+
+// When a test's `Signal.wait_for_term` returns.
+const signal_after = 100s
+
+const closed = tasks.Notify.new()
+
+data Start { name: Text, at: MonotonicTime, budget: Duration }
+type Events { starts: List<Start> = [], ends: List<Text> = [] }
+
+fn Events.start(edit self, start: Start) { @starts.push(start) }
+fn Events.end(edit self, name: Str) { @ends.push(name) }
+fn Events.all(self) -> Events { self }
+
+shared port Journal = Events { start, end, all }
+
+with Journal = Events {}
+
+fn work(name: Str, budget: Duration) {
+  Journal.start(Start { name, at: Clock.monotonic(), budget })
+  if tasks.sleep(7s) is :woke { Journal.end(name) }
+  if name == "web" { closed.wake_all() }
+}
+
+// Together these take longer than the 5 s that a canceled scope would leave them.
+fn register_three(edit hooks: Sequencer) {
+  hooks.register("log", [], budget => work("log", budget), is_last: true)
+  hooks.register("db", [], budget => work("db", budget))
+  hooks.register("web", ["db"], budget => work("web", budget))
+}
+
+type Fate = is_closed | fails_by_itself | panics_in_isolation
+
+data Broken {}
+
+fn serve(fate: Fate, time: Duration) {
+  if fate is :is_closed {
+    if closed.wait() is :woke { Journal.end("server") }
+    return
+  }
+
+  if time > 0s { _ = tasks.sleep(time) }
+  if fate is :panics_in_isolation { tasks.isolated(() => panic("a bug in the server")) }
+  fail Broken {}
+}
+
+// Before the signal, during each hook, and after the drain.
+type Seconds = Int where 0 <= it <= 130
+
+test "every hook drains with its whole budget, whenever the server fails" (
+  fate: Fate,
+  seconds: Seconds,
+) {
+  sim.set_max_delay(0ms)
+  sim.allow_panics(1)
+  time = 1s * each(seconds, 0, 100, 107)
+  began = Clock.monotonic()
+  code = serve_and_drain(24s, register_three, () => serve(fate, time)) catch _ { 1 }
+  expect (code == 0) == (fate is :is_closed)
+
+  stopped = began + if fate is :is_closed { signal_after } else { min(time, signal_after) }
+  expect Journal.all().starts == [
+    Start { name: "web", at: stopped, budget: 8s },
+    Start { name: "db", at: stopped + 7s, budget: 8500ms },
+    Start { name: "log", at: stopped + 14s, budget: 10s },
+  ]
+
+  expect Journal.all().ends.filter(name => name != "server") == ["web", "db", "log"]
+  expect Journal.all().ends.has("server") == (fate is :is_closed)
+}
+
+test "a drain that's canceled on purpose still stops at once" {
+  sim.set_max_delay(0ms)
+  (fate, cancel_after) = each((Fate.fails_by_itself, 2s), (Fate.is_closed, signal_after + 1s))
+  began = Clock.monotonic()
+  code = tasks.cancel_when(
+    () => serve_and_drain(24s, register_three, () => serve(fate, 1s)) catch _ { 1 },
+    () => { _ = tasks.sleep(cancel_after) },
+  )
+
+  expect code == 1 and Clock.monotonic() - began == cancel_after
+  expect Journal.all().starts.map(start => start.name) == ["web"] and Journal.all().ends.is_empty()
+}
