@@ -67,6 +67,8 @@
   panics or aborts itself is abandoned as `:crashed`.
 - A hook that's cut short from outside before its own deadline is abandoned as `:canceled`.
 - One is `:preempted` if the runtime stops it after SIGTERM, or stops the package's code around it.
+- In README.md's layout for a server, a failure of the server starts the drain, and never cuts it
+  short. A server that just returns doesn't start it.
 - If the drain is canceled, the running hooks are abandoned, and no others start.
 - If `scope` ends without a call of `drain`, as when a failure passes through it, no hook runs.
 - Any text can be a name, and names are compared exactly. Listing a dependency twice does no harm.

@@ -43,8 +43,8 @@ fn main() -> u8 {
 }
 ```
 
-demo/main.stet is a fuller program, with a listener that runs beside its hook, and a stuck job.
-Build it with `stet build demo/main.stet -o tmp/demo`, run `tmp/demo`, and press Ctrl-C.
+demo/main.stet is a fuller program, with a server (see "Beside a server") and a stuck job. Build it
+with `stet build demo/main.stet -o tmp/demo`. Run `tmp/demo` and press Ctrl-C, or run `tmp/demo fail`.
 
 | Call | What it does |
 |-|-|
@@ -60,6 +60,52 @@ Build it with `stet build demo/main.stet -o tmp/demo`, run `tmp/demo`, and press
 | `report.entries` | Each hook's `name`, `wave`, `budget`, `elapsed` and `outcome`, which is `:finished`, `:failed(message)` or `:abandoned(reason)`. |
 | `report.outcome(name)` | One hook's outcome. |
 | `report.is_clean()` | Says whether every hook finished and every dependency was known. |
+
+### Beside a server
+A server has to go on serving until its own hook closes it. Copy this function from demo/layout.stet,
+and return its result from `main`. If the server fails, it logs that, drains with the whole grace as
+it does after SIGTERM, prints the report and returns 1.
+
+```stet
+// Serves until a signal comes or the server fails, and then drains. Returns the exit code.
+pub fn serve_and_drain<E: Shown>(
+  grace: Duration,
+  register: scope fn(edit Sequencer) fails E,
+  serve: concurrent fn() fails E,
+) -> u8 fails E {
+  server_failed = tasks.Notify.new()
+  shutdown.scope((edit hooks) => {
+    register(edit hooks)
+
+    // A watch also notices a failure that comes before the wait has begun.
+    (is_clean, is_server_ok) = server_failed.watch(
+      watch => tasks.all(
+        () => {
+          _ = tasks.race(() => watch.wait(), () => Signal.wait_for_term())
+          report = hooks.drain(grace)
+          Console.print("{report}")
+          report.is_clean()
+        },
+        () => {
+          // If the failure reached `tasks.all`, it would cancel the drain.
+          serve() catch failure {
+            Log.line("the server failed: {failure}")
+            server_failed.wake_all()
+            return false
+          }
+
+          true
+        },
+      )
+    )
+
+    if is_clean and is_server_ok { 0 } else { 1 }
+  })
+}
+```
+
+A panic in the server ends the process, with no drain. To make it a failure, pass
+`() => tasks.isolated(serve)`.
 
 ### Going last
 Mark a log flush or a metrics exporter with `is_last: true`, so that it sends on what the other
@@ -226,6 +272,7 @@ These are only tested too:
 - that the drain shares out all of the grace that's left, unless a deadline is sooner
 - that a drain without delays gives each hook at least what the plan showed
 - the plan's budgets, minimums, order, text and `fits`
+- that the layout for a server drains whenever the server fails
 - the default terms, what a cancel does, and `unknown_dependencies()`
 - the report's text, `outcome` and `is_clean`
 

@@ -1,6 +1,6 @@
 import sim
+import server/fakes { FakeSignal }
 
-// When a test's `Signal.wait_for_term` returns.
 const signal_after = 100s
 
 const closed = tasks.Notify.new()
@@ -14,7 +14,7 @@ fn Events.all(self) -> Events { self }
 
 shared port Journal = Events { start, end, all }
 
-with Journal = Events {}
+with Journal = Events {}, Signal = FakeSignal { at_ms: signal_after.ms() }
 
 fn work(name: Str, budget: Duration) {
   Journal.start(Start { name, at: Clock.monotonic(), budget })

@@ -8,17 +8,17 @@ stet new "$work/app" tool empty
 cd "$work/app"
 stet add "$package" acme/shutdown
 echo '  may use Clock, tasks' >> package.stet
-mkdir tests
+mkdir demo tests
 
-# Copies the package's file $1 into the app's tests/.
+# Copies the package's file $1 to the same place in the app.
 copy_in() {
-  sed 's|^import shutdown|import acme/shutdown|' "$package/$1" > "tests/${1##*/}"
+  sed 's|^import shutdown|import acme/shutdown|' "$package/$1" > "$1"
 }
 
 # Builds the package's program $1 in the app, as $work/$2.
 build_in_app() {
   copy_in "$1"
-  stet build "tests/${1##*/}" -o "$work/$2"
+  stet build "$1" -o "$work/$2"
 }
 
 # Makes the package's entry `trusted`, in place of its grants.
@@ -29,7 +29,8 @@ trust_package() {
 
 # Fails unless README.md shows the function $2 just as the package's file $1 has it.
 check_readme_shows() {
-  sed -n "/^fn $2[(<]/,/^}/p" "$package/$1" > "$work/tested"
+  lines="/^(pub )?fn $2[(<]/,/^}/p"
+  sed -En "$lines" "$package/$1" > "$work/tested"
   test -s "$work/tested"
-  sed -n "/^fn $2[(<]/,/^}/p" "$package/README.md" | diff "$work/tested" -
+  sed -En "$lines" "$package/README.md" | diff "$work/tested" -
 }
