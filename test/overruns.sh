@@ -7,3 +7,4 @@ build_in_app tests/overruns.stet overruns
 
 timeout -s KILL 200 "$work/overruns"
 test "$(cat cleanup.txt)" = saved
+test "$(cat slow.txt)" = saved
