@@ -33,6 +33,8 @@
 10. My last hook drains after the ordinary hooks, without any of them having to name it. Only if it
     depends on an ordinary hook, directly or not, does it go before those that a last hook needs.
 11. The plan and the drain put each hook in the same wave.
+12. If the plan fits, a hook that's still computing at its deadline, outside a cleanup, takes at most
+    a few milliseconds from the later hooks' minimums.
 
 ## Other rules
 - A hook may have terms: a weight from 1 (the default) to 1,000, a minimum from zero (the default)
@@ -56,7 +58,10 @@
   not. At the end come the last hooks that need no ordinary one. Any others come in between.
 - A hook is in the earliest wave that follows all its dependents' and all of the earlier stages'. No
   wave is empty. Waves count from 1, and the order within one isn't promised.
-- The next wave starts as soon as every hook of this one has ended or been abandoned.
+- The next wave starts as soon as every hook of this one has ended or been abandoned. But it waits
+  for an abandoned hook that's computing in long batches, until that one is due to be stopped.
+- The time that's spare for a hook to reach its cleanup leaves out the budgets of those in its wave
+  that haven't started yet, since it may keep them from starting.
 - The grace is counted from the call of `drain`, and ends at the caller's deadline if that's sooner.
   A negative grace counts as none, and a long one is shared out in full. If the scope is canceled in
   the middle of an `uncanceled` drain, the running hooks keep their budgets for up to 5 s, and later

@@ -203,8 +203,11 @@ as it does anywhere.
   `as_cleanup` or `tasks.uncanceled`. `drain` and the last hooks don't wait for that, but `scope`
   waits until it has ended or been cut off (see "Shielded work"), so print the report in the scope.
 - **An interrupted hook has a tenth of its budget, and at most 100 ms, to reach its cleanup.** Then
-  it's stopped. If a rollback has to run even when another hook is holding the core, make it the
-  `cleanup` of a value that the hook holds from the start.
+  it's stopped. Where that could take from the later hooks' minimums, it only has the time that's
+  spare, or 2 ms if that's more, whether a deadline or a cancel interrupted it. A stop can come 5 ms
+  late, so each overrun takes up to about 8 ms from those minimums. Go straight from an interrupted
+  wait to the cleanup. If a rollback has to run even when another hook is holding the core, make it
+  the `cleanup` of a value that the hook holds from the start.
 - **Hooks share a core, so long computations should call `tasks.yield_now()`.** One that doesn't is
   stopped just after its deadline, or by the runtime after a second if the program uses `Signal`.
   Until then it holds up its wave, whose other hooks may overrun because of it. Nothing can stop a
@@ -215,7 +218,8 @@ as it does anywhere.
   long again, plus once more for each value whose `cleanup` does the same. That comes out of the
   later hooks' time, and `drain` may return after the grace has ended. With a grace of 1 s and two
   hooks, the first can take it all, and the second is reported as `:no_time`. A cleanup that
-  calls `tasks.yield_now()` as it goes lets the others drain.
+  calls `tasks.yield_now()` as it goes lets the others drain. A hook that waits in a cleanup, and
+  then computes outside it, can also hold up the next wave, until its time to reach one is over.
 - Registering takes time in proportion to the hooks and dependencies so far. A chain of 5,000 took
   about a second to register. It drained in about 30 ms, or up to about 100 ms with terms.
 
@@ -262,6 +266,7 @@ Asking for the plan changes nothing, and uses no port, not even the clock.
   before its budget is spent
 - how long shielded work gets, in an app that trusts the package and in one that doesn't
 - that a hook is only entered in the report once it has really ended or been given up on
+- that an overrun takes only a few milliseconds from the later hooks' minimums
 - measuring its time, noticing that it was interrupted, and stopping it at its own deadline
 - that the report gives the right outcome and reason. One step of that is proved: a hook that's seen
   to end in time is judged to have overrun only if the limit on CPU time stopped it, and to have

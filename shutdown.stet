@@ -276,6 +276,14 @@ pub fn Sequencer.drain(edit self, grace: Duration) -> Report uses tasks, Clock {
     budgets = pool.share_out(remaining)
     wave = tickets.issue(index + 1, names, budgets)
 
+    // The end of the grace is kept for the later hooks' minimums, if they have any.
+    reserved = Duration.from_ms(pool.minimums_ms)
+    reserved_from = if reserved > 0s {
+      now + (remaining - reserved)
+    } else {
+      MonotonicTime.distant_future()
+    }
+
     // Whatever depends on a hook of this wave, or is in an earlier stage, has had its ticket ended.
     spec is_in_turn = every ticket in wave, service in @order.services {
       if service.needs.has(ticket.name)
@@ -297,7 +305,7 @@ pub fn Sequencer.drain(edit self, grace: Duration) -> Report uses tasks, Clock {
 
     prove is_in_turn
     holds(proof_only(is_in_turn and is_shared_out and is_in_grace))
-    entries.append(@runner.run_wave(wave, edit @hooks))
+    entries.append(@runner.run_wave(wave, edit @hooks, reserved_from))
   }
 
   drained = Report { entries, unknown_dependencies: @order.unknown_needs() }

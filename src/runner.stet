@@ -8,6 +8,11 @@ import tasks
 import ./report { Entry, Reason }
 import ./tickets { Ticket }
 
+// "A few milliseconds", which is all that an overrun may take from the later hooks' minimums. The
+// runtime only looks every 5 ms, so a stop can come that much later. With no time at all, a hook
+// that was waiting could be stopped on its way to its cleanup.
+const brief_overrun = 2ms
+
 // Takes its budget, and returns the message of its failure, if it had one.
 type Code = later fn(Duration) -> Text?
 
@@ -66,7 +71,8 @@ pub fn Runner.deadline(self) -> MonotonicTime? {
   @get_deadline()
 }
 
-type Started { run: runs.Run, at: MonotonicTime }
+// `reaction` is how long it may go on after its deadline.
+type Started { run: runs.Run, at: MonotonicTime, reaction: Duration }
 
 // How far a hook's turn has got. One that was given up on has the time that it had run for.
 type Turn = running(Started) | ended(Ended) | given_up(Duration, Reason)
@@ -83,11 +89,13 @@ spec fn agree_with_budgets(turns: [Turn], tickets: [Ticket]) -> Bool {
 }
 
 // Runs each ticket's hook, and returns once they've all ended or been abandoned. A hook is removed
-// from `hooks` when its turn comes, so it can't have another.
+// from `hooks` when its turn comes, so it can't have another. The time after `reserved_from`
+// belongs to the later hooks.
 pub fn Runner.run_wave(
   self,
   take tickets: List<Ticket>,
   edit hooks: Map<Text, Hook>,
+  reserved_from: MonotonicTime = MonotonicTime.distant_future(),
 ) -> List<Entry> {
   proved require every i in 0..tickets.size {
     hooks.has(tickets[i].name) and every j in 0..i { tickets[j].name != tickets[i].name }
@@ -105,12 +113,18 @@ pub fn Runner.run_wave(
       == ((old hooks).has(name) and every ticket in old tickets { ticket.name != name })
   }
 
+  // A hook that holds the core makes the next one start late, so each has to be gone in time for
+  // the rest of the wave to have their budgets one after another.
+  var gone_by = reserved_from
+  for ticket in tickets { gone_by -= ticket.budget }
+
   var turns = List<Turn>()
   for at, ticket in tickets {
     invariant turns.size == at and agree_with_budgets(turns, tickets)
     invariant hooks.size == (old hooks).size - at
 
-    turns.push(@launch(ticket, take_hook(edit hooks, ticket.name)))
+    gone_by += ticket.budget
+    turns.push(@launch(ticket, take_hook(edit hooks, ticket.name), gone_by))
 
     // Starting a run isn't a wait, so without this the hooks' first steps would add up to one long
     // computation. The next launch notices a cancel.
@@ -163,21 +177,31 @@ fn take_hook(edit hooks: Map<Text, Hook>, name: Str) -> Hook {
   hooks.swap_remove(name) else never
 }
 
-fn Runner.launch(self, ticket: Ticket, take hook: Hook) -> Turn {
+fn Runner.launch(self, ticket: Ticket, take hook: Hook, gone_by: MonotonicTime) -> Turn {
   claim result is not :given_up(_, :crashed)
 
   if ticket.budget == 0s { return :given_up(0s, :no_time) }
   if tasks.is_canceled() { return :given_up(0s, :canceled) }
-  :running(@start(ticket.name, hook, ticket.budget) else return :given_up(0s, :preempted))
+  :running(@start(ticket.name, hook, ticket.budget, gone_by) else return :given_up(0s, :preempted))
 }
 
 // Returns none if the run was killed before its first wait. `attempt` contains the hook's own
 // panics, but the runtime can still stop the code around it, after SIGTERM or for lack of memory.
-fn Runner.start(self, name: Str, take hook: Hook, budget: Duration) -> Started? {
+fn Runner.start(
+  self,
+  name: Str,
+  take hook: Hook,
+  budget: Duration,
+  gone_by: MonotonicTime,
+) -> Started? {
   Hook { code } = take hook
   at = Clock.monotonic()
-  run = runs.try_start(() => @post(name, attempt(code, budget, at))) catch _ { return none }
-  Started { run, at }
+  reaction = time_to_react(budget, gone_by - (at + budget))
+  run = runs.try_start(() => @post(name, attempt(code, budget, reaction, at))) catch _ {
+    return none
+  }
+
+  Started { run, at, reaction }
 }
 
 // Waits for a hook until its budget is spent, and then gives up on it if it hasn't ended.
@@ -225,16 +249,27 @@ fn give_up(ticket: Ticket, started: Started) -> Turn {
   }
 
   started.run.stop()
+  wait_for_core(started.run, started.at + ticket.budget + started.reaction)
   :given_up(elapsed, reason)
+}
+
+// An abandoned hook that computes in long batches lets the drain go on between two of them.
+// Starting the next wave then would have it hold the core during those hooks' budgets.
+fn wait_for_core(run: runs.Run, stopped_at: MonotonicTime) {
+  while run.is_running() {
+    before = Clock.monotonic()
+    if before >= stopped_at or tasks.sleep(0s) is not :woke { return }
+    if Clock.monotonic() - before <= brief_overrun { return }
+  }
 }
 
 // Calls a hook under its deadline, where a panic or an endless loop ends that hook alone.
 //
 // `stop_after_cancel` doesn't apply in a cleanup, so there only `cpu` stops a loop (NOTES.md, rule
 // 3). `tasks.isolated_yielding` would pause it, but refuses code that sleeps or has a cleanup.
-fn attempt(hook: Code, budget: Duration, started: MonotonicTime) -> Ended {
+fn attempt(hook: Code, budget: Duration, reaction: Duration, started: MonotonicTime) -> Ended {
   // A `:total` limit would count helper threads, and so stop a hook that's within its budget.
-  limits = tasks.Limits { cpu: :per_slice(budget), stop_after_cancel: time_to_react(budget) }
+  limits = tasks.Limits { cpu: :per_slice(budget), stop_after_cancel: reaction }
   result = tasks.within(budget, () => {
     Ending.returned(tasks.isolated(limits, () => hook(budget))) catch stop {
       if stop.reason is :canceled and tasks.is_canceled() { return :interrupted }
@@ -248,8 +283,11 @@ fn attempt(hook: Code, budget: Duration, started: MonotonicTime) -> Ended {
 }
 
 // How long an interrupted hook has to return or to reach its cleanup. One that computes instead
-// takes this from the later hooks, so it's kept to a small part of a share.
-fn time_to_react(budget: Duration) -> Duration { min(budget / 10, 100ms) }
+// takes this from the later hooks, so it's kept to a small part of a share, and to what's `spare`
+// once they have their minimums.
+fn time_to_react(budget: Duration, spare: Duration) -> Duration {
+  min(min(budget / 10, 100ms), max(spare, brief_overrun))
+}
 
 // A real cancel is an interruption, so here `:canceled` means that the hook aborted itself.
 table reason_for(stop: tasks.StopReason) -> Reason {

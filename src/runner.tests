@@ -161,3 +161,8 @@ test "a run that's killed outside its hook isn't the hook's crash, before or aft
 
   expect entry.outcome == :abandoned(:preempted) and took == time
 }
+
+// With plenty to spare, with a little, and with none.
+expect time_to_react(10s, 1h) == 100ms and time_to_react(500ms, 1h) == 50ms
+expect time_to_react(10s, 30ms) == 30ms
+expect time_to_react(10s, each(0s, -1h)) == 2ms

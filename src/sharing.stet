@@ -131,7 +131,7 @@ pub type Pool {
   pub readonly waves: List<List<Demand>>,
   pub readonly next: Size,
   in_filling_order: List<Demand>,
-  minimums_ms: Int,
+  pub readonly minimums_ms: Int,
   weight: Int,
 }
   claim @next <= @waves.size and is_permutation(@in_filling_order, joined(@waves[@next..]))

@@ -66,7 +66,7 @@ fn overrun(way: Way, budget: Duration) {
     :in_long_batches => {
       wait(budget - 25ms)
       loop {
-        compute_for(30ms)
+        compute_for(20ms)
         _ = tasks.yield_now()
       }
     }
