@@ -178,3 +178,81 @@ test "a last hook drains before an ordinary one that it depends on, whichever is
       == [0ms, 100ms, 150ms, 160ms, 180ms]
   })
 }
+
+data Service { name: Text, needs: List<Text>, time: Duration = 10ms, is_last: Bool = false }
+
+fn register_in_each_order(edit hooks: Sequencer, services: [Service]) {
+  sim.set_max_delay(0ms)
+  var left = copy services
+  while not left.is_empty() {
+    service = left.remove(each(0..left.size))
+    hooks.register(
+      service.name,
+      service.needs,
+      _ => work(service.name, service.time),
+      service.is_last,
+    )
+  }
+}
+
+const two_last_with_needs: List<Service> = [
+  Service { name: "db", needs: ["net"], time: 50ms },
+  Service { name: "net", needs: [], time: 5ms },
+  Service { name: "log", needs: ["net"], is_last: true },
+  Service { name: "metrics", needs: ["db"], is_last: true },
+]
+
+test "a last hook waits for an ordinary one that only another last hook needs" {
+  shutdown.scope((edit hooks) => {
+    register_in_each_order(edit hooks, two_last_with_needs)
+    expect "{hooks.plan(1s)}".lines() == [
+      "wave 1: metrics (250 ms)",
+      "wave 2: db (250 ms)",
+      "wave 3: log (250 ms)",
+      "wave 4: net (250 ms)",
+    ]
+
+    began = Clock.monotonic()
+    expect "{hooks.drain(1s)}".lines() == [
+      "wave 1: metrics (10 of 250 ms) finished",
+      "wave 2: db (50 of 330 ms) finished",
+      "wave 3: log (10 of 470 ms) finished",
+      "wave 4: net (5 of 930 ms) finished",
+    ]
+
+    expect Journal.time_of("log") - began == 60ms
+  })
+}
+
+test "other hooks go before and after the last ones that have needs" {
+  shutdown.scope((edit hooks) => {
+    hooks.register("audit", [], _ => {}, is_last: true)
+    register_in_each_order(edit hooks, two_last_with_needs)
+    hooks.register("web", ["db"], _ => {})
+    expect hooks.plan(1200ms).entries.map(entry => (entry.wave, entry.name, entry.budget)) == [
+      (1, "web", 200ms),
+      (2, "metrics", 200ms),
+      (3, "db", 200ms),
+      (4, "log", 200ms),
+      (5, "net", 200ms),
+      (6, "audit", 200ms),
+    ]
+  })
+}
+
+test "two last hooks that can't both go last still drain, before what they need" {
+  shutdown.scope((edit hooks) => {
+    register_in_each_order(edit hooks, [
+      Service { name: "log", needs: ["net"], is_last: true },
+      Service { name: "audit", needs: ["db"], is_last: true },
+      Service { name: "net", needs: [] },
+      Service { name: "db", needs: [] },
+    ])
+
+    waves: List<(Int, Text)> = [(1, "audit"), (1, "log"), (2, "db"), (2, "net")]
+    expect hooks.plan(1s).entries.map(entry => (entry.wave, entry.name)) == waves
+    drained = hooks.drain(1s)
+    expect drained.is_clean()
+    expect drained.entries.map(entry => (entry.wave, entry.name)).sorted() == waves
+  })
+}
