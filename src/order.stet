@@ -241,6 +241,47 @@ pub proof fn last_follows_ordinary(services: [Service]) {
   if last_needs_only_last(services) { ordinary_is_early(services, services.size) }
 }
 
+// The service at `from` is the one at `to`, or depends on it, directly or not.
+spec fn reaches(services: [Service], from: Int, to: Int) -> Bool {
+  require 0 <= from < services.size, 0 <= to < services.size
+  decreases to
+
+  from == to or any i in from..to {
+    services[i].needs.has(services[to].name) and reaches(services, from, i)
+  }
+}
+
+// The service at `last` is last, and has no reason to go before the ordinary one at `ordinary`.
+spec fn outlasts(services: [Service], last: Int, ordinary: Int) -> Bool {
+  require 0 <= last < services.size, 0 <= ordinary < services.size
+
+  services[last].is_last
+    and not services[ordinary].is_last
+    and not reaches(services, last, ordinary)
+}
+
+// Draining the services in the order of their `turns` would keep every dependency, and let each
+// last one follow all the ordinary ones that it doesn't depend on.
+spec fn is_ideal(services: [Service], turns: [Int]) -> Bool {
+  turns.size == services.size and every i in 0..services.size, j in 0..services.size {
+    if services[i].needs.has(services[j].name) or outlasts(services, j, i) { turns[i] < turns[j] }
+  }
+}
+
+// If there's any such order, the waves are one. And a service only follows those that it does in
+// every such order, so it's in the earliest wave that it can be.
+pub proof fn ideal_order_is_used(services: [Service], turns: [Int]) {
+  require is_ordered(services), is_ideal(services, turns)
+
+  claim every i in 0..services.size, j in 0..services.size {
+    if outlasts(services, j, i) { follows(services, services[j].name, services[i].name) }
+  }
+
+  claim every i in 0..services.size, j in 0..services.size {
+    if follows(services, services[j].name, services[i].name) { turns[i] < turns[j] }
+  }
+}
+
 // With no marks, only dependencies hold a service back.
 pub proof fn unmarked_follow_only_dependents(services: [Service], later: Str, earlier: Str) {
   require is_ordered(services), every service in services { not service.is_last }

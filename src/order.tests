@@ -123,14 +123,13 @@ fn model_stage(services: [Declared], service: Declared) -> Int {
   }
 }
 
-// The model. It peels off the services that have nothing left to wait for, and gets stuck at a
-// cycle.
-fn model_waves(services: [Declared]) -> List<List<Text>>? {
+// Peels off the services that have nothing left to wait for, and gets stuck at a cycle.
+fn peel(services: [Declared], is_after: fn(Declared, Declared) -> Bool) -> List<List<Text>>? {
   var left = copy services, waves = List<List<Text>>()
   while not left.is_empty() {
-    ready = left.filter(service => not left.any(other => {
-      other.needs.has(service.name) or model_stage(services, other) < model_stage(services, service)
-    }))
+    ready = left.filter(service => {
+      not left.any(other => other.needs.has(service.name) or is_after(service, other))
+    })
 
     if ready.is_empty() { return none }
     waves.push(ready.map(service => Text(service.name.name)).sorted())
@@ -138,6 +137,34 @@ fn model_waves(services: [Declared]) -> List<List<Text>>? {
   }
 
   waves
+}
+
+fn model_waves(services: [Declared]) -> List<List<Text>>? {
+  peel(services, (service, other) => model_stage(services, other) < model_stage(services, service))
+}
+
+// From the ticket's words, and not from the stages. It's none if there's no such order.
+fn ideal_waves(services: [Declared]) -> List<List<Text>>? {
+  peel(services, (service, other) => {
+    service.is_last and not other.is_last and not leads_to(services, service, other)
+  })
+}
+
+test "each last service follows all that it doesn't need, whenever they all can" (
+  needs: [[Name; 2]; 6],
+  marks: [Bool; 6],
+) {
+  var order = Order.new(), accepted = List<Declared>()
+  for at, name in Name.all {
+    service = Declared { name, needs: needs[at].filter(need => need != name), is_last: marks[at] }
+    order.declare(name.name, service.needs.map(need => Text(need.name)), service.is_last) catch _ {
+      continue
+    }
+
+    accepted.push(service)
+    waves = order.waves().map(wave => wave.sorted())
+    expect waves == (ideal_waves(accepted) else model_waves(accepted) else panic("it's no cycle"))
+  }
 }
 
 test "refusals and waves agree with a plain model" (attempts: List<Declared>) {
