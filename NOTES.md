@@ -1,12 +1,6 @@
 # Notes
 
 ## Open questions
-- **What should happen when a last hook depends on an ordinary one?** Say that the log is last, and
-  depends on the network. Rule 1 has the log drain first, and "last" has the network drain first.
-  Rule 1 wins, so what the network writes while draining isn't sent on. Refusing the pair would take
-  a new failure on `register`, which existing callers don't handle, since it's no cycle (rule 4).
-  If several last hooks depend on ordinary ones, none of them waits for those that the others need,
-  since two of them could then be waiting for each other.
 - **Is it enough that only a trusted package gives uncanceled work more than 5 s?** Stet sets that
   limit on the runs of any scope that a restricted package opens, and leaves no sign of it. Running
   hooks as plain tasks would lift it, but then one stuck cleanup would keep `drain` from reporting.
@@ -30,8 +24,8 @@
 8. No budget passes its hook's cap.
 9. When only the hooks take time, and none runs past its budget, no hook gets less than the plan
    showed for that grace. A hook that holds the core counts as a delay, even within its budget.
-10. My last hook drains after the ordinary hooks, without any of them having to name it. Only if it
-    depends on an ordinary hook, directly or not, does it go before those that a last hook needs.
+10. My last hook drains after every ordinary hook that it doesn't depend on, directly or not,
+    whenever an order exists that does this for all the last hooks. None of them has to name it.
 11. The plan and the drain put each hook in the same wave.
 12. If the plan fits, a hook that's still computing at its deadline, outside a cleanup, takes at most
     a few milliseconds from the later hooks' minimums.
@@ -54,10 +48,9 @@
   registered hooks and the grace, so it knows nothing of a caller's deadline. Within a wave, it
   orders names by their bytes, so m10 comes before m2.
 - A dependency that's never registered holds nothing up, and is reported.
-- Hooks drain in three stages. First come the ordinary hooks that no last hook needs, directly or
-  not. At the end come the last hooks that need no ordinary one. Any others come in between.
-- A hook is in the earliest wave that follows all its dependents' and all of the earlier stages'. No
-  wave is empty. Waves count from 1, and the order within one isn't promised.
+- A hook is in the earliest wave that follows all its dependents' and all of the earlier stages'
+  (README.md, "Going last"). No wave is empty. Waves count from 1, and the order within one isn't
+  promised.
 - The next wave starts as soon as every hook of this one has ended or been abandoned. But it waits
   for an abandoned hook that's computing in long batches, until that one is due to be stopped.
 - The time that's spare for a hook to reach its cleanup leaves out the budgets of those in its wave

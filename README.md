@@ -116,10 +116,18 @@ The mark changes only the order. A last hook shares the grace by its terms, and 
 overruns. **Give it a minimum,** or it gets nothing when the others' minimums take all the time.
 
 **A last hook still drains before an ordinary one that it depends on,** so it misses what that one
-writes. In general, there are three stages, and each one's waves follow those of the one before:
-1. The ordinary hooks that no last hook needs, directly or not.
-2. The last hooks that need ordinary ones, and those ordinary ones, dependents first.
-3. The last hooks that need no ordinary one.
+writes. It follows every other ordinary hook, whenever there's an order that does so for all the
+last hooks. Say that db depends on net, and that log and metrics are last, and depend on net and on
+db. The order is metrics, db, log, net.
+
+There's no such order if two last hooks each need an ordinary one that the other doesn't. One rule
+covers both cases. Hooks drain in stages, and each stage's waves follow those of the one before:
+1. First come the ordinary hooks that no last hook needs, directly or not.
+2. The last hooks then go by how many ordinary hooks they need, directly or not, with the most
+   first. Those that need the same number share a stage.
+3. Each such stage is followed by the ordinary hooks that it needs, and that no later one does.
+
+So if log needs only net and audit needs only db, they drain together, and then net and db do.
 
 ### How the grace is shared
 `Terms` may give any of these. Times are first rounded down to a millisecond.
@@ -221,7 +229,8 @@ as it does anywhere.
   calls `tasks.yield_now()` as it goes lets the others drain. A hook that waits in a cleanup, and
   then computes outside it, can also hold up the next wave, until its time to reach one is over.
 - Registering takes time in proportion to the hooks and dependencies so far. A chain of 5,000 took
-  about a second to register. It drained in about 30 ms, or up to about 100 ms with terms.
+  about a second to register. It drained in about 30 ms, or up to about 100 ms with terms. A plan or
+  a drain also goes over them all for each last hook, which adds about 150 ms if all 5,000 are last.
 
 ## How it's checked
 **Proved,** for any services, any grace and any readings of the clock. The proofs say what's true
@@ -237,6 +246,9 @@ when a call returns, and not that it will return.
   wave is empty.
 - If no last hook depends on an ordinary one, every last hook is in a later wave than every ordinary
   one. For a last hook with no dependencies, that holds whatever the others depend on.
+- If some order keeps every dependency, and has each last hook after all the ordinary ones that it
+  doesn't depend on, directly or not, then the waves do too. A hook is then only held back by those
+  that come before it in every such order.
 - The plan and the drain put each hook in the same wave.
 - A drain gives each hook exactly one turn, which is its chance to run. A second drain changes
   nothing, and returns the same report.

@@ -98,7 +98,7 @@ pub fn scope<R: Owned, E>(f: scope fn(edit Sequencer) -> R fails E) -> R fails E
 // in `depends_on`, which may be registered later, and is given its budget.
 //
 // With `is_last: true`, it runs after the ordinary hooks, which needn't name it. But it still runs
-// before any that it depends on.
+// before any that it depends on. README.md has the order when several last hooks do.
 //
 // A call that fails changes nothing.
 pub fn Sequencer.register<E: Shown>(

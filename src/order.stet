@@ -131,77 +131,160 @@ fn separate(take services: List<Service>, needed: Set<Text>) -> (List<Service>, 
   (others, matching)
 }
 
-// Ordinary services are early and last ones are late, unless a last one depends on an ordinary one,
-// directly or not. It has to drain before that one, so both are in the middle.
-type Stage = early | middle | late
+// The service at `from` is the one at `to`, or depends on it, directly or not.
+spec fn reaches(services: [Service], from: Int, to: Int) -> Bool {
+  require 0 <= from < services.size, 0 <= to < services.size
+  decreases to
+  claim if result { from <= to }
 
-// It's ordinary, and so is all that depends on it, directly or not.
-spec fn is_early(services: [Service], at: Int) -> Bool {
-  require 0 <= at < services.size
-  decreases at
-
-  not services[at].is_last and every i in 0..at {
-    if services[i].needs.has(services[at].name) { is_early(services, i) }
+  from == to or any i in from..to {
+    services[i].needs.has(services[to].name) and reaches(services, from, i)
   }
 }
 
-// It's last, and so is all that it depends on, directly or not.
-spec fn is_late(services: [Service], at: Int) -> Bool {
-  require 0 <= at < services.size
-  decreases services.size - at
+// The service at `last` is last, and has no reason to go before the ordinary one at `ordinary`.
+spec fn outlasts(services: [Service], last: Int, ordinary: Int) -> Bool {
+  require 0 <= last < services.size, 0 <= ordinary < services.size
 
-  services[at].is_last and every i in at + 1..services.size {
-    if services[at].needs.has(services[i].name) { is_late(services, i) }
+  services[last].is_last
+    and not services[ordinary].is_last
+    and not reaches(services, last, ordinary)
+}
+
+// How many of the services before `end` it outlasts.
+spec fn outlasted(services: [Service], last: Int, end: Int) -> Int {
+  require 0 <= last < services.size, 0 <= end <= services.size
+  decreases end
+  claim 0 <= result <= end
+
+  if end == 0 { return 0 }
+  outlasted(services, last, end - 1) + Int(outlasts(services, last, end - 1))
+}
+
+// Services drain in stages, of which many are empty. The more ordinary services a last one
+// outlasts, the later its stage. Those are odd, to leave room for the ordinary services in between.
+spec fn last_stage(services: [Service], at: Int) -> Int {
+  require 0 <= at < services.size
+
+  2 * outlasted(services, at, services.size) + 1
+}
+
+// The stage just after those of the last services before `end` that need this ordinary one.
+spec fn ordinary_stage(services: [Service], at: Int, end: Int) -> Int {
+  require 0 <= at < services.size, 0 <= end <= services.size
+  decreases end
+  claim result >= 0
+  claim every i in 0..end {
+    if services[i].is_last and reaches(services, i, at) { result > last_stage(services, i) }
+  }
+
+  claim result == 0 or any i in 0..end {
+    services[i].is_last and reaches(services, i, at) and result == last_stage(services, i) + 1
+  }
+
+  if end == 0 { return 0 }
+  stage = ordinary_stage(services, at, end - 1)
+  is_needed = services[end - 1].is_last and reaches(services, end - 1, at)
+  if is_needed { max(stage, last_stage(services, end - 1) + 1) } else { stage }
+}
+
+spec fn stage_of(services: [Service], at: Int) -> Int {
+  require 0 <= at < services.size
+
+  if services[at].is_last {
+    last_stage(services, at)
+  } else {
+    ordinary_stage(services, at, services.size)
   }
 }
 
-spec fn stage_of(services: [Service], at: Int) -> Stage {
-  require 0 <= at < services.size
-
-  if is_early(services, at) { :early } else if is_late(services, at) { :late } else { :middle }
-}
-
-// The stage of each service.
-fn Order.stages(self) -> List<Stage> {
+// The stage of each service. It takes a few passes over them for each one that's last.
+fn Order.stages(self) -> List<Int> {
   claim result.size == @services.size
-  claim every at, stage in result { stage == stage_of(@services, at) }
+  claim every at, stage in result { stage == stage_of(@services, at) and stage >= 0 }
 
-  var stages = List<Stage>()
-  var held_back = Set<Text>()  // The names that some last service depends on, directly or not.
+  var stages = List.filled(@services.size, 0)
+  if not @services.any(service => service.is_last) { return stages }
+
+  needs = @need_positions()
   for at, service in @services {
-    invariant stages.size == at
-    invariant every i, stage in stages {
-      stage == if is_early(@services, i) { :early } else { :middle }
-    }
-
-    invariant every name: Text {
-      held_back.has(name)
-        == any i in 0..at { not is_early(@services, i) and @services[i].needs.has(name) }
-    }
-
-    is_held_back = service.is_last or held_back.has(service.name)
-    stages.push(if is_held_back { :middle } else { :early })
-    if is_held_back { held_back.extend(service.needs) }
-  }
-
-  var middle = Set<Text>()
-  for at, service in reverse @services {
     invariant stages.size == @services.size
-    invariant every i in 0..at {
-      stages[i] == if is_early(@services, i) { :early } else { :middle }
+    invariant every i, stage in stages { stage == stage_so_far(@services, i, at) }
+
+    if not service.is_last { continue }
+    reached = reached_from(at, needs, proof_only(@services))
+    var count = 0
+    for i, other in @services {
+      invariant count == outlasted(@services, at, i)
+
+      if not other.is_last and not reached[i] { count += 1 }
     }
 
-    invariant every i in at..stages.size { stages[i] == stage_of(@services, i) }
-    invariant every name: Text {
-      middle.has(name)
-        == any i in at..stages.size { stages[i] is :middle and @services[i].name == name }
-    }
+    stages[at] = 2 * count + 1
+    for i, other in @services {
+      invariant stages.size == @services.size
+      invariant every j, stage in stages {
+        stage == stage_so_far(@services, j, if j < i or j == at { at + 1 } else { at })
+      }
 
-    if service.is_last and not service.needs.any(need => middle.has(need)) { stages[at] = :late }
-    if stages[at] is :middle { middle.add(service.name) }
+      if not other.is_last and reached[i] { stages[i] = max(stages[i], 2 * count + 2) }
+    }
   }
 
   stages
+}
+
+// `needs` has the positions of each service's registered dependencies.
+spec fn are_need_positions(needs: [List<Int>], services: [Service]) -> Bool {
+  needs.size == services.size and every i in 0..services.size {
+    every j in needs[i] { i < j < services.size }
+      and every j in 0..services.size { needs[i].has(j) == services[i].needs.has(services[j].name) }
+  }
+}
+
+fn Order.need_positions(self) -> List<List<Int>> {
+  claim are_need_positions(result, @services)
+
+  var positions = Map<Text, Int>()
+  for at, service in @services {
+    invariant every name, i in positions { 0 <= i < at and @services[i].name == name }
+    invariant every i in 0..at { positions.get(@services[i].name) == i }
+
+    positions[service.name] = at
+  }
+
+  @services.map(service => service.needs.filter_map(need => positions.get(need)))
+}
+
+// Whether the service at `from` reaches each one. A pass is enough, as in `all_needs`.
+fn reached_from(from: Int, needs: [List<Int>], services: ProofOnly<[Service]>) -> List<Bool> {
+  proved require are_need_positions(needs, services), 0 <= from < services.size
+  claim result.size == services.size
+  claim every to, is_reached in result { is_reached == reaches(services, from, to) }
+
+  var reached = List.filled(needs.size, false)
+  reached[from] = true
+  for at in from..needs.size {
+    invariant reached.size == needs.size
+    invariant every to, is_reached in reached {
+      is_reached
+        == (to == from or any i in from..at { needs[i].has(to) and reaches(services, from, i) })
+    }
+
+    if reached[at] {
+      spec before = reached
+      for done, need in needs[at] {
+        invariant reached.size == needs.size
+        invariant every to, is_reached in reached {
+          is_reached == (before[to] or needs[at][..done].has(to))
+        }
+
+        reached[need] = true
+      }
+    }
+  }
+
+  reached
 }
 
 // The service at `later` has to wait for the one at `earlier`.
@@ -209,7 +292,7 @@ spec fn waits_for(services: [Service], later: Int, earlier: Int) -> Bool {
   require 0 <= later < services.size, 0 <= earlier < services.size
 
   services[earlier].needs.has(services[later].name)
-    or Int(stage_of(services, earlier)) < Int(stage_of(services, later))
+    or stage_of(services, earlier) < stage_of(services, later)
 }
 
 // The same, by name.
@@ -238,26 +321,15 @@ pub proof fn last_follows_ordinary(services: [Service]) {
     }
   }
 
-  if last_needs_only_last(services) { ordinary_is_early(services, services.size) }
-}
-
-// The service at `from` is the one at `to`, or depends on it, directly or not.
-spec fn reaches(services: [Service], from: Int, to: Int) -> Bool {
-  require 0 <= from < services.size, 0 <= to < services.size
-  decreases to
-
-  from == to or any i in from..to {
-    services[i].needs.has(services[to].name) and reaches(services, from, i)
+  prove every i in 0..services.size, j in 0..services.size {
+    if services[j].is_last
+        and not services[i].is_last
+        and (last_needs_only_last(services) or services[j].needs.is_empty()) {
+      stage_of(services, i) < stage_of(services, j)
+    }
+  } by {
+    needing_no_ordinary_is_late(services, j, i)
   }
-}
-
-// The service at `last` is last, and has no reason to go before the ordinary one at `ordinary`.
-spec fn outlasts(services: [Service], last: Int, ordinary: Int) -> Bool {
-  require 0 <= last < services.size, 0 <= ordinary < services.size
-
-  services[last].is_last
-    and not services[ordinary].is_last
-    and not reaches(services, last, ordinary)
 }
 
 // Draining the services in the order of their `turns` would keep every dependency, and let each
@@ -280,14 +352,24 @@ pub proof fn ideal_order_is_used(services: [Service], turns: [Int]) {
   claim every i in 0..services.size, j in 0..services.size {
     if follows(services, services[j].name, services[i].name) { turns[i] < turns[j] }
   }
+
+  prove every i in 0..services.size, j in 0..services.size {
+    if outlasts(services, j, i) { stage_of(services, i) < stage_of(services, j) }
+  } by {
+    outlasted_is_earlier(services, turns, j, i)
+  }
+
+  prove every i in 0..services.size, j in 0..services.size {
+    if stage_of(services, i) < stage_of(services, j) { turns[i] < turns[j] }
+  } by {
+    stages_keep_turns(services, turns, i, j)
+  }
 }
 
 // With no marks, only dependencies hold a service back.
 pub proof fn unmarked_follow_only_dependents(services: [Service], later: Str, earlier: Str) {
   require is_ordered(services), every service in services { not service.is_last }
   claim if follows(services, later, earlier) { depends_on(services, earlier, later) }
-
-  ordinary_is_early(services, services.size)
 }
 
 // Groups the names into waves. Each is in the first wave that follows all of its dependents', and
@@ -371,7 +453,8 @@ fn Order.wave_numbers(self) -> List<Int> {
   proof stages_never_fall(@services)
   var numbers = List.filled(@services.size, 0), wave_count = 0
   var earliest = Map<Text, Int>()  // One more than the last wave that has a dependent of this name.
-  for turn, stage in Stage.all {
+  var turn = 0
+  loop {
     invariant numbers.size == @services.size and wave_count >= 0
     invariant fills_waves(stages, turn, 0, numbers, wave_count)
     invariant is_earliest(@services, stages, turn, 0, numbers, earliest)
@@ -384,21 +467,29 @@ fn Order.wave_numbers(self) -> List<Int> {
       invariant is_earliest(@services, stages, turn, at, numbers, earliest)
       invariant is_in_order(@services, stages, turn, at, numbers)
       invariant every i in 0..numbers.size {
-        if Int(stages[i]) < turn { numbers[i] < first_wave }
+        if stages[i] < turn { numbers[i] < first_wave }
       }
 
       invariant first_wave == 0
-        or any i in 0..numbers.size { Int(stages[i]) < turn and numbers[i] == first_wave - 1 }
+        or any i in 0..numbers.size { stages[i] < turn and numbers[i] == first_wave - 1 }
 
-      if stages[at] != stage { continue }
+      if stages[at] != turn { continue }
       number = max(earliest.get(service.name) else 0, first_wave)
       numbers[at] = number
       wave_count = max(wave_count, number + 1)
       put_off(edit earliest, service.needs, number + 1)
     }
-  }
 
-  numbers
+    turn = next_stage(stages, turn) else return numbers
+  }
+}
+
+// The first stage after `turn` that isn't empty.
+fn next_stage(stages: [Int], turn: Int) -> Int? {
+  claim if result is some(next) { next > turn }
+  claim every stage in stages { stage <= turn or (result is some(next) and next <= stage) }
+
+  stages.filter(stage => stage > turn).min()
 }
 
 // Keeps each of `names` out of the waves before `number`.

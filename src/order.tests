@@ -114,13 +114,15 @@ fn leads_to(services: [Declared], from: Declared, to: Declared) -> Bool {
   reached.has(to)
 }
 
-fn model_stage(services: [Declared], service: Declared) -> Int {
-  if not services.any(other => other.is_last and leads_to(services, other, service)) { return 1 }
-  if services.any(other => not other.is_last and leads_to(services, service, other)) {
-    2
-  } else {
-    3
-  }
+// README.md's rule. A last service goes by how many ordinary ones it needs, most first, and an
+// ordinary one comes just after all the last ones that need it.
+fn model_stage(services: [Declared], service: Declared) -> (Int, Bool) {
+  holders = services.filter(other => other.is_last and leads_to(services, other, service))
+  counts = (if service.is_last { [service].list() } else { holders }).map(last => {
+    services.count(other => not other.is_last and leads_to(services, last, other))
+  })
+
+  (-(counts.min() else services.size + 1), not service.is_last)
 }
 
 // Peels off the services that have nothing left to wait for, and gets stuck at a cycle.

@@ -55,6 +55,22 @@ fn register_and_drain(
   })
 }
 
+// The slowest to order, since each hook has a stage of its own.
+fn drain_alternating_chain() {
+  shutdown.scope((edit hooks) => {
+    for i in 0..hook_count {
+      hooks.register("hook {i}", chain(i), _ => {}, is_last: i % 2 == 0)
+    }
+
+    began = Clock.monotonic()
+    report = hooks.drain(10h)
+    took = Clock.monotonic() - began
+    Console.print("chain with every other hook last: drained in {took}")
+    if report.entries.size != hook_count or not report.is_clean() { fail Unclean {} }
+    if took >= 2s { fail TooSlow { took } }
+  })
+}
+
 fn chain(i: Int) -> List<Text> {
   if i == 0 { [] } else { ["hook {i - 1}"] }
 }
@@ -76,6 +92,7 @@ fn main() {
   register_and_drain("chain", 10h, chain, _ => none)
   register_and_drain("wave", 10h, wave, _ => none)
   register_and_drain("chain and ten last hooks", 10m, chain, _ => none, last_count: 10)
+  drain_alternating_chain()
   register_and_drain("chain with mixed terms", 10h, chain, mixed_terms)
   register_and_drain("wave with mixed terms", 10h, wave, mixed_terms)
   register_and_drain("chain of caps", longest, chain, falling_caps)

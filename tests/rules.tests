@@ -161,21 +161,20 @@ fn leads_to(services: [Service], from: Service, to: Service) -> Bool {
   from == to or services.any(next => from.needs.has(next.name) and leads_to(services, next, to))
 }
 
-// Whether `service` can't start until `other` is over. A last hook waits for an ordinary one,
-// unless it needs an ordinary one, and a last one needs that one.
+fn outlasts(services: [Service], service: Service, other: Service) -> Bool {
+  service.is_last and not other.is_last and not leads_to(services, service, other)
+}
+
+// Whether `service` can't start until `other` is over. A last hook waits for each ordinary one that
+// it doesn't need. It's only let off if a last hook that needs that one has to wait for its own
+// needs.
 fn must_follow(services: [Service], service: Service, other: Service) -> Bool {
   other.needs.has(service.name)
-    or (service.is_last
-      and not other.is_last
-      and not (needs_ordinary(services, service) and is_needed_by_last(services, other)))
-}
-
-fn needs_ordinary(services: [Service], service: Service) -> Bool {
-  services.any(other => not other.is_last and leads_to(services, service, other))
-}
-
-fn is_needed_by_last(services: [Service], service: Service) -> Bool {
-  services.any(other => other.is_last and leads_to(services, other, service))
+    or (outlasts(services, service, other) and not services.any(rival => {
+      rival.is_last
+        and leads_to(services, rival, other)
+        and services.any(own => leads_to(services, service, own) and outlasts(services, rival, own))
+    }))
 }
 
 // These hold however the tasks are scheduled.
@@ -237,9 +236,15 @@ fn expect_minimums_and_plan_kept(drained: Drain, grace: Duration) {
   }
 }
 
-fn model_stage(services: [Service], service: Service) -> Int {
-  if not is_needed_by_last(services, service) { return 1 }
-  if needs_ordinary(services, service) { 2 } else { 3 }
+// A last hook goes by how many ordinary ones it needs, most first, and an ordinary one comes just
+// after all the last ones that need it.
+fn model_stage(services: [Service], service: Service) -> (Int, Bool) {
+  holders = services.filter(other => other.is_last and leads_to(services, other, service))
+  counts = (if service.is_last { [service].list() } else { holders }).map(last => {
+    services.count(other => not other.is_last and leads_to(services, last, other))
+  })
+
+  (-(counts.min() else services.size + 1), not service.is_last)
 }
 
 // The model, from the words of SPEC.md, the tickets and NOTES.md. Returns the report's entries by

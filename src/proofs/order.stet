@@ -6,25 +6,208 @@ proof fn stages_never_fall(services: [Service]) {
   require is_ordered(services)
   claim every i in 0..services.size, j in 0..services.size {
     if services[i].needs.has(services[j].name) {
-      i < j and Int(stage_of(services, i)) <= Int(stage_of(services, j))
+      i < j and stage_of(services, i) <= stage_of(services, j)
+    }
+  }
+
+  prove every i in 0..services.size, j in 0..services.size {
+    if services[i].needs.has(services[j].name) { stage_of(services, i) <= stage_of(services, j) }
+  } by {
+    reached_is_no_earlier(services, i, j)
+  }
+}
+
+// The stage of service `i`, when `stages` has dealt with the last services before `end`.
+spec fn stage_so_far(services: [Service], i: Int, end: Int) -> Int {
+  require 0 <= i < services.size, 0 <= end <= services.size
+
+  if not services[i].is_last { return ordinary_stage(services, i, end) }
+  if i < end { last_stage(services, i) } else { 0 }
+}
+
+proof fn reach_is_transitive(services: [Service], from: Int, via: Int, to: Int) {
+  require 0 <= from < services.size, 0 <= via < services.size, 0 <= to < services.size
+  decreases to
+  claim if reaches(services, from, via) and reaches(services, via, to) {
+    reaches(services, from, to)
+  }
+
+  prove every i in via..to {
+    if reaches(services, from, via) and reaches(services, via, i) { reaches(services, from, i) }
+  } by {
+    reach_is_transitive(services, from, via, i)
+  }
+}
+
+// If `later` outlasts all that `earlier` does, it outlasts as many, and more if there's another.
+proof fn outlasted_grows(services: [Service], earlier: Int, later: Int, end: Int) {
+  require 0 <= earlier < services.size, 0 <= later < services.size, 0 <= end <= services.size
+  decreases end
+
+  spec is_within = every i in 0..end {
+    if outlasts(services, earlier, i) { outlasts(services, later, i) }
+  }
+
+  spec has_another = any i in 0..end {
+    outlasts(services, later, i) and not outlasts(services, earlier, i)
+  }
+
+  claim if is_within {
+    outlasted(services, earlier, end) + Int(has_another) <= outlasted(services, later, end)
+  }
+
+  if end > 0 { outlasted_grows(services, earlier, later, end - 1) }
+}
+
+// An ordinary service goes before a last one that outlasts it, if each last one that needs it
+// outlasts nothing else that this one doesn't.
+proof fn ordinary_is_earlier(services: [Service], last: Int, ordinary: Int) {
+  require 0 <= last < services.size, 0 <= ordinary < services.size
+  require outlasts(services, last, ordinary)
+  require every holder in 0..services.size, i in 0..services.size {
+    if reaches(services, holder, ordinary) and outlasts(services, holder, i) {
+      outlasts(services, last, i)
+    }
+  }
+
+  claim stage_of(services, ordinary) < stage_of(services, last)
+
+  prove every holder in 0..services.size {
+    if services[holder].is_last and reaches(services, holder, ordinary) {
+      last_stage(services, holder) + 1 < last_stage(services, last)
+    }
+  } by {
+    outlasted_grows(services, holder, last, services.size)
+  }
+}
+
+proof fn reached_is_no_earlier(services: [Service], from: Int, to: Int) {
+  require 0 <= from < services.size, 0 <= to < services.size, reaches(services, from, to)
+  claim stage_of(services, from) <= stage_of(services, to)
+
+  prove every a in 0..services.size, b in 0..services.size, c in 0..services.size {
+    if reaches(services, a, b) and reaches(services, b, c) { reaches(services, a, c) }
+  } by {
+    reach_is_transitive(services, a, b, c)
+  }
+
+  if services[to].is_last {
+    if services[from].is_last {
+      outlasted_grows(services, from, to, services.size)
+    } else {
+      ordinary_is_earlier(services, to, from)
     }
   }
 }
 
-proof fn ordinary_is_early(services: [Service], end: Int) {
-  require last_needs_only_last(services), 0 <= end <= services.size
-  claim every at in 0..end { services[at].is_last or is_early(services, at) }
+proof fn reaches_only_last(services: [Service], from: Int, to: Int) {
+  require 0 <= from < services.size, 0 <= to < services.size, services[from].is_last
+  require last_needs_only_last(services) or services[from].needs.is_empty()
+  decreases to
+  claim if reaches(services, from, to) {
+    to == from or (services[to].is_last and last_needs_only_last(services))
+  }
 
-  if end > 0 { ordinary_is_early(services, end - 1) }
+  prove every i in from..to {
+    if reaches(services, from, i) {
+      i == from or (services[i].is_last and last_needs_only_last(services))
+    }
+  } by {
+    reaches_only_last(services, from, i)
+  }
+}
+
+proof fn needing_no_ordinary_is_late(services: [Service], last: Int, ordinary: Int) {
+  require 0 <= last < services.size, 0 <= ordinary < services.size
+  require services[last].is_last, not services[ordinary].is_last
+  require last_needs_only_last(services) or services[last].needs.is_empty()
+  claim stage_of(services, ordinary) < stage_of(services, last)
+
+  prove every i in 0..services.size { services[i].is_last or outlasts(services, last, i) } by {
+    reaches_only_last(services, last, i)
+  }
+
+  ordinary_is_earlier(services, last, ordinary)
+}
+
+proof fn reach_keeps_turns(services: [Service], turns: [Int], from: Int, to: Int) {
+  require is_ideal(services, turns), 0 <= from < services.size, 0 <= to < services.size
+  decreases to
+  claim if reaches(services, from, to) { from == to or turns[from] < turns[to] }
+
+  prove every i in from..to {
+    if reaches(services, from, i) { turns[from] <= turns[i] }
+  } by {
+    reach_keeps_turns(services, turns, from, i)
+  }
+}
+
+// In an ideal order, a last service outlasts just the ordinary ones that have earlier turns.
+proof fn outlasted_is_earlier(services: [Service], turns: [Int], last: Int, ordinary: Int) {
+  require is_ideal(services, turns), 0 <= last < services.size, 0 <= ordinary < services.size
+  require outlasts(services, last, ordinary)
+  claim stage_of(services, ordinary) < stage_of(services, last)
+
+  prove every a in 0..services.size, b in 0..services.size {
+    if reaches(services, a, b) { turns[a] <= turns[b] }
+  } by {
+    reach_keeps_turns(services, turns, a, b)
+  }
+
+  ordinary_is_earlier(services, last, ordinary)
+}
+
+// The same as `stages_keep_turns`, when the later service is last.
+proof fn last_keeps_turns(services: [Service], turns: [Int], i: Int, last: Int) {
+  require is_ideal(services, turns), 0 <= i < services.size, 0 <= last < services.size
+  require services[last].is_last, stage_of(services, i) < stage_of(services, last)
+  claim turns[i] < turns[last]
+
+  if services[i].is_last {
+    // It needs an ordinary service that `last` outlasts.
+    outlasted_grows(services, last, i, services.size)
+    prove every k in 0..services.size {
+      if reaches(services, i, k) { turns[i] <= turns[k] }
+    } by {
+      reach_keeps_turns(services, turns, i, k)
+    }
+  } else if reaches(services, last, i) {
+    reached_is_no_earlier(services, last, i)
+  }
+}
+
+proof fn stages_keep_turns(services: [Service], turns: [Int], i: Int, j: Int) {
+  require is_ideal(services, turns), 0 <= i < services.size, 0 <= j < services.size
+  require stage_of(services, i) < stage_of(services, j)
+  claim turns[i] < turns[j]
+
+  if services[j].is_last {
+    last_keeps_turns(services, turns, i, j)
+  } else if services[i].is_last {
+    if outlasts(services, i, j) { outlasted_is_earlier(services, turns, i, j) }
+    reach_keeps_turns(services, turns, i, j)
+  } else {
+    // The last service that holds `j` back comes between them.
+    prove every holder in 0..services.size {
+      if services[holder].is_last
+          and reaches(services, holder, j)
+          and stage_of(services, i) < last_stage(services, holder) {
+        turns[i] < turns[j]
+      }
+    } by {
+      last_keeps_turns(services, turns, i, holder)
+      reach_keeps_turns(services, turns, holder, j)
+    }
+  }
 }
 
 // Whether service `i` has its number, when `wave_numbers` has reached `at` in the stage `turn`.
-spec fn is_done(stages: [Stage], turn: Int, at: Int, i: Int) -> Bool {
-  Int(stages[i]) < turn or (Int(stages[i]) == turn and i < at)
+spec fn is_done(stages: [Int], turn: Int, at: Int, i: Int) -> Bool {
+  stages[i] < turn or (stages[i] == turn and i < at)
 }
 
 // The numbers so far are just those below `wave_count`.
-spec fn fills_waves(stages: [Stage], turn: Int, at: Int, numbers: [Int], wave_count: Int) -> Bool {
+spec fn fills_waves(stages: [Int], turn: Int, at: Int, numbers: [Int], wave_count: Int) -> Bool {
   every i, number in numbers {
     if is_done(stages, turn, at, i) { 0 <= number < wave_count }
   }
@@ -36,7 +219,7 @@ spec fn fills_waves(stages: [Stage], turn: Int, at: Int, numbers: [Int], wave_co
 // For each name, `earliest` has one more than the highest number of its dependents so far.
 spec fn is_earliest(
   services: [Service],
-  stages: [Stage],
+  stages: [Int],
   turn: Int,
   at: Int,
   numbers: [Int],
@@ -55,7 +238,7 @@ spec fn is_earliest(
 // Each number so far is the lowest that's above those of all the services that it waits for.
 spec fn is_in_order(
   services: [Service],
-  stages: [Stage],
+  stages: [Int],
   turn: Int,
   at: Int,
   numbers: [Int],
