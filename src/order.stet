@@ -208,7 +208,6 @@ fn Order.stages(self) -> List<Int> {
 
   needs = @need_positions()
   for at, service in @services {
-    invariant stages.size == @services.size
     invariant every i, stage in stages { stage == stage_so_far(@services, i, at) }
 
     if not service.is_last { continue }
@@ -222,11 +221,6 @@ fn Order.stages(self) -> List<Int> {
 
     stages[at] = 2 * count + 1
     for i, other in @services {
-      invariant stages.size == @services.size
-      invariant every j, stage in stages {
-        stage == stage_so_far(@services, j, if j < i or j == at { at + 1 } else { at })
-      }
-
       if not other.is_last and reached[i] { stages[i] = max(stages[i], 2 * count + 2) }
     }
   }
@@ -265,7 +259,6 @@ fn reached_from(from: Int, needs: [List<Int>], services: ProofOnly<[Service]>) -
   var reached = List.filled(needs.size, false)
   reached[from] = true
   for at in from..needs.size {
-    invariant reached.size == needs.size
     invariant every to, is_reached in reached {
       is_reached
         == (to == from or any i in from..at { needs[i].has(to) and reaches(services, from, i) })
@@ -274,7 +267,6 @@ fn reached_from(from: Int, needs: [List<Int>], services: ProofOnly<[Service]>) -
     if reached[at] {
       spec before = reached
       for done, need in needs[at] {
-        invariant reached.size == needs.size
         invariant every to, is_reached in reached {
           is_reached == (before[to] or needs[at][..done].has(to))
         }

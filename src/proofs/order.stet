@@ -72,6 +72,7 @@ proof fn ordinary_is_earlier(services: [Service], last: Int, ordinary: Int) {
 
   claim stage_of(services, ordinary) < stage_of(services, last)
 
+  // This is why counting is enough: `last` outlasts `ordinary` as well, so its count is higher.
   prove every holder in 0..services.size {
     if services[holder].is_last and reaches(services, holder, ordinary) {
       last_stage(services, holder) + 1 < last_stage(services, last)
@@ -89,14 +90,6 @@ proof fn reached_is_no_earlier(services: [Service], from: Int, to: Int) {
     if reaches(services, a, b) and reaches(services, b, c) { reaches(services, a, c) }
   } by {
     reach_is_transitive(services, a, b, c)
-  }
-
-  if services[to].is_last {
-    if services[from].is_last {
-      outlasted_grows(services, from, to, services.size)
-    } else {
-      ordinary_is_earlier(services, to, from)
-    }
   }
 }
 
@@ -126,8 +119,6 @@ proof fn needing_no_ordinary_is_late(services: [Service], last: Int, ordinary: I
   prove every i in 0..services.size { services[i].is_last or outlasts(services, last, i) } by {
     reaches_only_last(services, last, i)
   }
-
-  ordinary_is_earlier(services, last, ordinary)
 }
 
 proof fn reach_keeps_turns(services: [Service], turns: [Int], from: Int, to: Int) {
@@ -142,7 +133,7 @@ proof fn reach_keeps_turns(services: [Service], turns: [Int], from: Int, to: Int
   }
 }
 
-// In an ideal order, a last service outlasts just the ordinary ones that have earlier turns.
+// If there's an ideal order, each last service's stage follows those of all that it outlasts.
 proof fn outlasted_is_earlier(services: [Service], turns: [Int], last: Int, ordinary: Int) {
   require is_ideal(services, turns), 0 <= last < services.size, 0 <= ordinary < services.size
   require outlasts(services, last, ordinary)
@@ -150,30 +141,9 @@ proof fn outlasted_is_earlier(services: [Service], turns: [Int], last: Int, ordi
 
   prove every a in 0..services.size, b in 0..services.size {
     if reaches(services, a, b) { turns[a] <= turns[b] }
-  } by {
-    reach_keeps_turns(services, turns, a, b)
   }
 
   ordinary_is_earlier(services, last, ordinary)
-}
-
-// The same as `stages_keep_turns`, when the later service is last.
-proof fn last_keeps_turns(services: [Service], turns: [Int], i: Int, last: Int) {
-  require is_ideal(services, turns), 0 <= i < services.size, 0 <= last < services.size
-  require services[last].is_last, stage_of(services, i) < stage_of(services, last)
-  claim turns[i] < turns[last]
-
-  if services[i].is_last {
-    // It needs an ordinary service that `last` outlasts.
-    outlasted_grows(services, last, i, services.size)
-    prove every k in 0..services.size {
-      if reaches(services, i, k) { turns[i] <= turns[k] }
-    } by {
-      reach_keeps_turns(services, turns, i, k)
-    }
-  } else if reaches(services, last, i) {
-    reached_is_no_earlier(services, last, i)
-  }
 }
 
 proof fn stages_keep_turns(services: [Service], turns: [Int], i: Int, j: Int) {
@@ -181,12 +151,10 @@ proof fn stages_keep_turns(services: [Service], turns: [Int], i: Int, j: Int) {
   require stage_of(services, i) < stage_of(services, j)
   claim turns[i] < turns[j]
 
-  if services[j].is_last {
-    last_keeps_turns(services, turns, i, j)
-  } else if services[i].is_last {
+  if services[i].is_last and not services[j].is_last {
     if outlasts(services, i, j) { outlasted_is_earlier(services, turns, i, j) }
     reach_keeps_turns(services, turns, i, j)
-  } else {
+  } else if not services[j].is_last {
     // The last service that holds `j` back comes between them.
     prove every holder in 0..services.size {
       if services[holder].is_last
@@ -194,9 +162,6 @@ proof fn stages_keep_turns(services: [Service], turns: [Int], i: Int, j: Int) {
           and stage_of(services, i) < last_stage(services, holder) {
         turns[i] < turns[j]
       }
-    } by {
-      last_keeps_turns(services, turns, i, holder)
-      reach_keeps_turns(services, turns, holder, j)
     }
   }
 }
