@@ -5,6 +5,8 @@
   limit on the runs of any scope that a restricted package opens, and leaves no sign of it. Running
   hooks as plain tasks would lift it, but then one stuck cleanup would keep `drain` from reporting.
   Having the app call `runs.scope` would too, but every caller of `scope` would have to change.
+- **May a cancel leave a hook as little time to reach its cleanup as its deadline does?** Stet has
+  one limit for both. So where rule 12 cuts that to 2 ms, it does so for a canceled drain too.
 
 ## Rules that must always hold
 1. My hook never starts before every hook that depends on it has finished or been abandoned.
@@ -27,8 +29,8 @@
 10. My last hook drains after every ordinary hook that it doesn't depend on, directly or not,
     whenever an order exists that does this for all the last hooks. None of them has to name it.
 11. The plan and the drain put each hook in the same wave.
-12. If the plan fits, a hook that's still computing at its deadline, outside a cleanup, takes at most
-    a few milliseconds from the later hooks' minimums.
+12. If the plan fits, a hook that's still computing at its deadline, outside a cleanup, takes at
+    most a few milliseconds from the later hooks' minimums.
 
 ## Other rules
 - A hook may have terms: a weight from 1 (the default) to 1,000, a minimum from zero (the default)

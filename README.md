@@ -44,7 +44,7 @@ fn main() -> u8 {
 ```
 
 demo/main.stet is a fuller program, with a server (see "Beside a server") and a stuck job. Build it
-with `stet build demo/main.stet -o tmp/demo`. Run `tmp/demo` and press Ctrl-C, or run `tmp/demo fail`.
+with `stet build demo/main.stet -o tmp/demo`. Run `tmp/demo` and press Ctrl-C, or pass it `fail`.
 
 | Call | What it does |
 |-|-|
@@ -62,9 +62,9 @@ with `stet build demo/main.stet -o tmp/demo`. Run `tmp/demo` and press Ctrl-C, o
 | `report.is_clean()` | Says whether every hook finished and every dependency was known. |
 
 ### Beside a server
-A server has to go on serving until its own hook closes it. Copy this function from demo/layout.stet,
-and return its result from `main`. If the server fails, it logs that, drains with the whole grace as
-it does after SIGTERM, prints the report and returns 1.
+A server has to go on serving until its own hook closes it. Copy demo/layout.stet, which has this
+function, and return its result from `main`. If the server fails, it logs that, drains with the
+whole grace as it does after SIGTERM, prints the report and returns 1.
 
 ```stet
 // Serves until a signal comes or the server fails, and then drains. Returns the exit code.
@@ -191,10 +191,10 @@ fn take_jobs() {
 }
 ```
 
-**To lift the limit, trust the package.** Write `trusted` at the end of its entry in package.stet, in
-place of the `may use` line. Uncanceled work then gets all the time that it asked for, and so does a
-long rollback. That gives the package all of your program's rights. `as_cleanup` still has just 5 s,
-as it does anywhere.
+**To lift the limit, trust the package.** Write `trusted` at the end of its entry in package.stet,
+and remove the `may use` line. Uncanceled work then gets all the time that it asked for, even in a
+rollback. That gives the package all of your program's rights. `as_cleanup` still has just 5 s, as
+it does anywhere.
 
 ### Things to know
 - **Provide the ports that hooks use outside `scope`.** A hook can't change what it captures, so it
@@ -274,8 +274,8 @@ not for yours. They only store a hook, and never call it.
 Asking for the plan changes nothing, and uses no port, not even the clock.
 
 **Only tested:** what happens inside a turn, since no proof sees into a running hook. That covers:
-- that the turn calls the code that was registered, once, and that the sequencer doesn't interrupt it
-  before its budget is spent
+- that the turn calls the code that was registered, once, and that the sequencer doesn't interrupt
+  it before its budget is spent
 - how long shielded work gets, in an app that trusts the package and in one that doesn't
 - that a hook is only entered in the report once it has really ended or been given up on
 - that an overrun takes only a few milliseconds from the later hooks' minimums
@@ -297,5 +297,6 @@ Generated programs, with and without terms and marks, are compared with a plain 
 plans, and canceled at generated times. One is simulated with reordered tasks and killed hooks.
 Those tests are run again from an app that imports the package, since the runtime treats a package's
 code differently. Scripts run real programs whose hooks hang, spin, panic, use several cores, roll
-back and compute in their cleanups, and send some of them SIGTERM. Another times 5,000 hooks, with
-terms and with last hooks.
+back and compute in their cleanups, and send some of them SIGTERM. Others run this page's layout and
+its hook for jobs, and hooks that overrun ahead of a minimum, from an importing app. Another times
+5,000 hooks, with terms and with last hooks.

@@ -1,5 +1,5 @@
 #!/bin/sh
-# Checks on the real clock how long a hook's uncanceled work gets, in an app that imports the package.
+# Checks on the real clock how long a hook's uncanceled work gets, in an importing app.
 set -e
 . test/support/app.sh
 build_in_app tests/shielded.stet restricted
