@@ -245,3 +245,62 @@ test "no hook runs if the scope ends without a drain" {
 
   expect Journal.all().is_empty()
 }
+
+test "any text is a name, and names are compared exactly" {
+  scope((edit hooks) => {
+    for name in ["é", "db", "", "DB"] {
+      hooks.register(name, [], _ => {})
+    }
+
+    expect hooks.plan(1s).entries.map(entry => (entry.wave, entry.name, entry.budget))
+      == [(1, "", 250ms), (1, "DB", 250ms), (1, "db", 250ms), (1, "é", 250ms)]
+
+    drained = hooks.drain(1s)
+    expect drained.is_clean()
+    expect drained.outcome("") == Outcome.finished and drained.outcome("Db") is none
+  })
+}
+
+test "a dependency is unknown only until it's registered, however often it's listed" {
+  scope((edit hooks) => {
+    hooks.register("web", ["db", "db"], _ => {})
+    expect hooks.unknown_dependencies() == ["db"]
+    expect "{hooks.plan(1s)}" == "wave 1: web (1000 ms)" and hooks.plan(1s).fits()
+
+    hooks.register("db", [], _ => {})
+    expect hooks.unknown_dependencies().is_empty()
+    expect "{hooks.plan(1s)}".lines() == ["wave 1: web (500 ms)", "wave 2: db (500 ms)"]
+    expect hooks.drain(1s).is_clean()
+  })
+}
+
+test "a hook that had no time gets no second chance" {
+  scope((edit hooks) => {
+    hooks.register("web", [], budget => work("web", budget, 0s))
+    first = hooks.drain(0s)
+    expect "{first}" == "wave 1: web (0 of 0 ms) abandoned: there was no time left to start it"
+    expect hooks.drain(30s) == first
+    expect hooks.register("db", [], _ => {}) fails AlreadyDrained(late)
+      and "{late}" == "the hooks have already been drained"
+  })
+
+  expect Journal.all().is_empty()
+}
+
+test "bad terms and a cancel are put into words" {
+  sim.set_max_delay(0ms)
+  scope((edit hooks) => {
+    expect hooks.register_with("db", [], Terms { minimum: 25h }, _ => {}) fails BadTerm(long)
+      and "{long}" == "the minimum of db has to be from zero to one day"
+    expect hooks.register_with("db", [], Terms { minimum: 2s, cap: 1s }, _ => {}) fails BadTerm(low)
+      and "{low}" == "the cap of db has to be at least 1 ms, and at least the minimum"
+
+    hooks.register("db", [], _ => {})
+    hooks.register("web", ["db"], budget => work("web", budget, forever))
+    drained = tasks.cancel_when(() => hooks.drain(1s), () => { _ = tasks.sleep(100ms) })
+    expect "{drained}".lines() == [
+      "wave 1: web (100 of 500 ms) abandoned: the drain was canceled",
+      "wave 2: db (0 of 900 ms) abandoned: the drain was canceled",
+    ]
+  })
+}

@@ -81,3 +81,30 @@ test "a drain that's canceled on purpose still stops at once" {
   expect code == 1 and Clock.monotonic() - began == cancel_after
   expect Journal.all().starts.map(start => start.name) == ["web"] and Journal.all().ends.is_empty()
 }
+
+test "a server that just returns doesn't start the drain"
+    with Signal = FakeSignal { at_ms: 10_000 } {
+  sim.set_max_delay(0ms)
+  began = Clock.monotonic()
+  code = serve_and_drain(
+    2s,
+    (edit hooks) => hooks.register("web", [], budget => {
+      Journal.start(Start { name: "web", at: Clock.monotonic(), budget })
+    }),
+    () => { _ = tasks.sleep(1s) },
+  )
+
+  expect code == 0 and Journal.all().starts == [Start { name: "web", at: began + 10s, budget: 2s }]
+}
+
+fn register_cycle(edit hooks: Sequencer) {
+  hooks.register("web", ["db"], budget => work("web", budget))
+  hooks.register("db", ["web"], budget => work("db", budget))
+}
+
+test "after a refusal, the server never starts and no hook runs" {
+  expect serve_and_drain(2s, register_cycle, () => panic("it was started")) fails shutdown.Refusal(
+    refusal
+  ) and "{refusal}" == "dependency cycle: db -> web -> db"
+  expect Journal.all().starts.is_empty()
+}

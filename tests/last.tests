@@ -256,3 +256,37 @@ test "two last hooks that can't both go last still drain, before what they need"
     expect drained.entries.map(entry => (entry.wave, entry.name)).sorted() == waves
   })
 }
+
+test "last hooks that can't all go last go by how many ordinary ones they need" {
+  shutdown.scope((edit hooks) => {
+    for name in ["web", "db", "cache", "net"] {
+      hooks.register(name, [], _ => {})
+    }
+
+    hooks.register("audit", ["db", "cache"], _ => {}, is_last: true)
+    hooks.register("log", ["net"], _ => {}, is_last: true)
+    hooks.register("metrics", [], _ => {}, is_last: true)
+    expect "{hooks.plan(700ms)}".lines() == [
+      "wave 1: web (100 ms)",
+      "wave 2: audit (100 ms)",
+      "wave 3: cache (100 ms)",
+      "wave 3: db (100 ms)",
+      "wave 4: log (133 ms)",
+      "wave 5: net (133 ms)",
+      "wave 6: metrics (134 ms)",
+    ]
+  })
+}
+
+test "a last hook with no minimum gets only what the others' minimums leave unused" {
+  sim.set_max_delay(0ms)
+  shutdown.scope((edit hooks) => {
+    hooks.register_with("web", [], Terms { minimum: 1s }, _ => work("web", 400ms))
+    hooks.register("log", [], _ => work("log", 10ms), is_last: true)
+    plan = hooks.plan(1s)
+    expect "{plan}".lines() == ["wave 1: web (1000 ms)", "wave 2: log (0 ms), no time to start"]
+    expect not plan.fits()
+    expect "{hooks.drain(1s)}".lines()
+      == ["wave 1: web (400 of 1000 ms) finished", "wave 2: log (10 of 600 ms) finished"]
+  })
+}
