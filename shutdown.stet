@@ -12,6 +12,7 @@ pub module
 import tasks
 import ./src/order { Order, Service }
 import ./src/plan
+import ./src/reaction { Allowance }
 import ./src/report
 import ./src/runner { Hook, Runner }
 import ./src/sharing { Pool }
@@ -275,14 +276,7 @@ pub fn Sequencer.drain(edit self, grace: Duration) -> Report uses tasks, Clock {
     if run_deadline is some(deadline) { remaining = min(remaining, deadline - now) }
     budgets = pool.share_out(remaining)
     wave = tickets.issue(index + 1, names, budgets)
-
-    // The end of the grace is kept for the later hooks' minimums, if they have any.
-    reserved = Duration.from_ms(pool.minimums_ms)
-    reserved_from = if reserved > 0s {
-      now + (remaining - reserved)
-    } else {
-      MonotonicTime.distant_future()
-    }
+    allowance = Allowance.new(budgets, now + remaining, Duration.from_ms(pool.minimums_ms))
 
     // Whatever depends on a hook of this wave, or is in an earlier stage, has had its ticket ended.
     spec is_in_turn = every ticket in wave, service in @order.services {
@@ -305,7 +299,7 @@ pub fn Sequencer.drain(edit self, grace: Duration) -> Report uses tasks, Clock {
 
     prove is_in_turn
     holds(proof_only(is_in_turn and is_shared_out and is_in_grace))
-    entries.append(@runner.run_wave(wave, edit @hooks, reserved_from))
+    entries.append(@runner.run_wave(wave, edit @hooks, allowance))
   }
 
   drained = Report { entries, unknown_dependencies: @order.unknown_needs() }

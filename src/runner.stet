@@ -5,13 +5,13 @@
 
 import runs
 import tasks
+import ./reaction { Allowance }
 import ./report { Entry, Reason }
 import ./tickets { Ticket }
 
-// "A few milliseconds", which is all that an overrun may take from the later hooks' minimums. The
-// runtime only looks every 5 ms, so a stop can come that much later. With no time at all, a hook
-// that was waiting could be stopped on its way to its cleanup.
-const brief_overrun = 2ms
+// Work that shares the core lets others run about once a millisecond. If this task has to wait
+// longer than this to run again, something has held the core.
+const longest_usual_pause = 2ms
 
 // Takes its budget, and returns the message of its failure, if it had one.
 type Code = later fn(Duration) -> Text?
@@ -71,8 +71,8 @@ pub fn Runner.deadline(self) -> MonotonicTime? {
   @get_deadline()
 }
 
-// `reaction` is how long it may go on after its deadline.
-type Started { run: runs.Run, at: MonotonicTime, reaction: Duration }
+// `stop_due` is when its budget and its time to react are both over.
+type Started { run: runs.Run, at: MonotonicTime, stop_due: MonotonicTime }
 
 // How far a hook's turn has got. One that was given up on has the time that it had run for.
 type Turn = running(Started) | ended(Ended) | given_up(Duration, Reason)
@@ -89,13 +89,12 @@ spec fn agree_with_budgets(turns: [Turn], tickets: [Ticket]) -> Bool {
 }
 
 // Runs each ticket's hook, and returns once they've all ended or been abandoned. A hook is removed
-// from `hooks` when its turn comes, so it can't have another. The time after `reserved_from`
-// belongs to the later hooks.
+// from `hooks` when its turn comes, so it can't have another.
 pub fn Runner.run_wave(
   self,
   take tickets: List<Ticket>,
   edit hooks: Map<Text, Hook>,
-  reserved_from: MonotonicTime = MonotonicTime.distant_future(),
+  take allowance: Allowance,
 ) -> List<Entry> {
   proved require every i in 0..tickets.size {
     hooks.has(tickets[i].name) and every j in 0..i { tickets[j].name != tickets[i].name }
@@ -113,18 +112,12 @@ pub fn Runner.run_wave(
       == ((old hooks).has(name) and every ticket in old tickets { ticket.name != name })
   }
 
-  // A hook that holds the core makes the next one start late, so each has to be gone in time for
-  // the rest of the wave to have their budgets one after another.
-  var gone_by = reserved_from
-  for ticket in tickets { gone_by -= ticket.budget }
-
   var turns = List<Turn>()
   for at, ticket in tickets {
     invariant turns.size == at and agree_with_budgets(turns, tickets)
     invariant hooks.size == (old hooks).size - at
 
-    gone_by += ticket.budget
-    turns.push(@launch(ticket, take_hook(edit hooks, ticket.name), gone_by))
+    turns.push(@launch(ticket, take_hook(edit hooks, ticket.name), edit allowance))
 
     // Starting a run isn't a wait, so without this the hooks' first steps would add up to one long
     // computation. The next launch notices a cancel.
@@ -177,12 +170,16 @@ fn take_hook(edit hooks: Map<Text, Hook>, name: Str) -> Hook {
   hooks.swap_remove(name) else never
 }
 
-fn Runner.launch(self, ticket: Ticket, take hook: Hook, gone_by: MonotonicTime) -> Turn {
+// Starts a hook as a run, if it has any time and the drain hasn't been canceled.
+fn Runner.launch(self, ticket: Ticket, take hook: Hook, edit allowance: Allowance) -> Turn {
   claim result is not :given_up(_, :crashed)
 
   if ticket.budget == 0s { return :given_up(0s, :no_time) }
   if tasks.is_canceled() { return :given_up(0s, :canceled) }
-  :running(@start(ticket.name, hook, ticket.budget, gone_by) else return :given_up(0s, :preempted))
+  at = Clock.monotonic()
+  reaction = allowance.start_hook(ticket.budget, at)
+  run = @start(ticket.name, hook, ticket.budget, reaction, at) else return :given_up(0s, :preempted)
+  :running(Started { run, at, stop_due: at + ticket.budget + reaction })
 }
 
 // Returns none if the run was killed before its first wait. `attempt` contains the hook's own
@@ -192,16 +189,11 @@ fn Runner.start(
   name: Str,
   take hook: Hook,
   budget: Duration,
-  gone_by: MonotonicTime,
-) -> Started? {
+  reaction: Duration,
+  at: MonotonicTime,
+) -> runs.Run? {
   Hook { code } = take hook
-  at = Clock.monotonic()
-  reaction = time_to_react(budget, gone_by - (at + budget))
-  run = runs.try_start(() => @post(name, attempt(code, budget, reaction, at))) catch _ {
-    return none
-  }
-
-  Started { run, at, reaction }
+  runs.try_start(() => @post(name, attempt(code, budget, reaction, at))) catch _ { return none }
 }
 
 // Waits for a hook until its budget is spent, and then gives up on it if it hasn't ended.
@@ -235,7 +227,8 @@ fn judge(take ticket: Ticket, ended: Ended) -> Entry {
   }
 }
 
-// Stops a run that has left no result, and says why there's none.
+// Stops a run that has left no result, and says why there's none. If the run is holding the core,
+// this waits until it has gone, or is due to be stopped.
 fn give_up(ticket: Ticket, started: Started) -> Turn {
   claim result is not :given_up(_, :crashed)  // A hook's own crash leaves a result.
 
@@ -249,17 +242,21 @@ fn give_up(ticket: Ticket, started: Started) -> Turn {
   }
 
   started.run.stop()
-  wait_for_core(started.run, started.at + ticket.budget + started.reaction)
+  wait_for_core(started.run, started.stop_due)
   :given_up(elapsed, reason)
 }
 
 // An abandoned hook that computes in long batches lets the drain go on between two of them.
 // Starting the next wave then would have it hold the core during those hooks' budgets.
-fn wait_for_core(run: runs.Run, stopped_at: MonotonicTime) {
+fn wait_for_core(run: runs.Run, stop_due: MonotonicTime) {
   while run.is_running() {
     before = Clock.monotonic()
-    if before >= stopped_at or tasks.sleep(0s) is not :woke { return }
-    if Clock.monotonic() - before <= brief_overrun { return }
+    if before >= stop_due { return }
+
+    // A sleep of zero lets the other tasks run once, so its length shows whether one holds the
+    // core.
+    if tasks.sleep(0s) is not :woke { return }
+    if Clock.monotonic() - before <= longest_usual_pause { return }
   }
 }
 
@@ -280,13 +277,6 @@ fn attempt(hook: Code, budget: Duration, reaction: Duration, started: MonotonicT
   // A hook whose wait was interrupted may return normally, with its work half done.
   ending = if result is :whole(whole) { whole } else { :interrupted }
   Ended { ending, elapsed: Clock.monotonic() - started }
-}
-
-// How long an interrupted hook has to return or to reach its cleanup. One that computes instead
-// takes this from the later hooks, so it's kept to a small part of a share, and to what's `spare`
-// once they have their minimums.
-fn time_to_react(budget: Duration, spare: Duration) -> Duration {
-  min(min(budget / 10, 100ms), max(spare, brief_overrun))
 }
 
 // A real cancel is an interruption, so here `:canceled` means that the hook aborted itself.

@@ -2,6 +2,17 @@ import sim
 import ./report { Outcome }
 import ./tickets { issue }
 
+// Runs the hooks with these names as a wave that no others follow.
+fn Runner.run_only_wave(
+  self,
+  names: [Text],
+  budgets: [Duration],
+  edit hooks: Map<Text, Hook>,
+) -> List<Entry> {
+  allowance = Allowance.new(budgets, Clock.monotonic() + forever, 0s)
+  @run_wave(issue(1, names, budgets), edit hooks, allowance)
+}
+
 // Runs `hook` as a wave of one, and returns its entry and how long the wave took.
 fn run_alone(budget: Duration, hook: concurrent fn() -> Text?) -> (Entry, Duration) {
   sim.set_max_delay(0ms)
@@ -9,7 +20,7 @@ fn run_alone(budget: Duration, hook: concurrent fn() -> Text?) -> (Entry, Durati
     var hooks = Map<Text, Hook>()
     hooks["only"] = Hook.new(_ => hook())
     started = Clock.monotonic()
-    entries = runner.run_wave(issue(1, ["only"], [budget]), edit hooks)
+    entries = runner.run_only_wave(["only"], [budget], edit hooks)
     expect entries.size == 1 and hooks.is_empty()
     (entries[0], Clock.monotonic() - started)
   })
@@ -109,7 +120,7 @@ test "a wave's hooks run side by side, and each has its own outcome" {
     hooks["slow"] = Hook.new(_ => work_for(900ms))
     hooks["quick"] = Hook.new(_ => work_for(200ms))
     started = Clock.monotonic()
-    entries = runner.run_wave(issue(1, hooks.keys(), [1s, 1s, 1s]), edit hooks)
+    entries = runner.run_only_wave(hooks.keys(), [1s, 1s, 1s], edit hooks)
     expect Clock.monotonic() - started == 1s
     expect entries.map(entry => (entry.name, entry.elapsed, entry.outcome)) == [
       ("stuck", 1s, Outcome.abandoned(:overran)),
@@ -126,7 +137,7 @@ test "each hook is abandoned at its own deadline, whichever was started first" {
     var hooks = Map<Text, Hook>()
     hooks["slow"] = Hook.new(_ => work_for(700ms))
     hooks["deaf"] = Hook.new(_ => tasks.uncanceled(forever, () => work_for(500ms)))
-    entries = runner.run_wave(issue(1, names.map(name => Text(name)), budgets), edit hooks)
+    entries = runner.run_only_wave(names.map(name => Text(name)), budgets, edit hooks)
     expect entries.map(entry => entry.name) == names.map(name => Text(name))
     expect entries.map(entry => (entry.name, entry.elapsed, entry.outcome)).sorted_by(row => row.1)
       == [("deaf", 50ms, Outcome.abandoned(:overran)), ("slow", 700ms, :finished)]
@@ -143,7 +154,7 @@ test "a hook that started late is due after one with a larger budget" {
     })
 
     hooks["late"] = Hook.new(_ => tasks.uncanceled(forever, () => work_for(1h)))
-    entries = runner.run_wave(issue(1, ["early", "late"], [400ms, 200ms]), edit hooks)
+    entries = runner.run_only_wave(["early", "late"], [400ms, 200ms], edit hooks)
     expect entries.all(entry => entry.elapsed == entry.budget)
   })
 }
@@ -161,8 +172,3 @@ test "a run that's killed outside its hook isn't the hook's crash, before or aft
 
   expect entry.outcome == :abandoned(:preempted) and took == time
 }
-
-// With plenty to spare, with a little, and with none.
-expect time_to_react(10s, 1h) == 100ms and time_to_react(500ms, 1h) == 50ms
-expect time_to_react(10s, 30ms) == 30ms
-expect time_to_react(10s, each(0s, -1h)) == 2ms
