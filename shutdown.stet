@@ -10,6 +10,7 @@
 pub module
 
 import tasks
+import ./src/grace { Grace }
 import ./src/order { Order, Service }
 import ./src/plan
 import ./src/reaction { Allowance }
@@ -17,7 +18,9 @@ import ./src/report
 import ./src/runner { Hook, Runner }
 import ./src/sharing { Pool }
 import ./src/terms { Demand }
-import ./src/tickets
+import ./src/tickets { Ticket }
+
+part src/proofs/shutdown
 
 pub type Refusal = order.Refusal
 pub type Terms = terms.Terms
@@ -239,66 +242,24 @@ pub fn Sequencer.drain(edit self, grace: Duration) -> Report uses tasks, Clock {
 
   if @drained is some(earlier) { return earlier }
 
-  began = Clock.monotonic()
-  caller_deadline = runner.task_deadline()
-  var entries = List<Entry>()
+  period = Grace.begin(grace)
   waves = @order.waves()
   demands = @demands_of(waves)
-  var pool = Pool.new(demands)
+  var pool = Pool.new(demands), entries = List<Entry>()
   for index, names in waves {
     invariant pool.waves == demands and pool.next == index
-    invariant entries.size == waves[..index].sum(wave => wave.size)
     invariant @hooks.size + entries.size == @order.services.size
-    invariant every name: Text {
-      @hooks.has(name) == any number in index..waves.size { waves[number].has(name) }
-    }
+    invariant is_drained_up_to(waves, index, entries, @hooks)
 
-    invariant every entry in entries { entry.agrees_with_budget() }
-    invariant every entry in entries {
-      1 <= entry.wave <= index and waves[entry.wave - 1].has(entry.name)
-    }
-
-    invariant every number in 0..index, name in waves[number] {
-      any entry in entries { entry.name == name }
-    }
-
-    invariant every i in 0..entries.size, j in 0..i {
-      entries[j].name != entries[i].name and entries[j].wave <= entries[i].wave
-    }
-
-    // All that this wave waits for is in earlier ones.
-    proof awaited_are_earlier(@order.services, waves, index)
-
-    run_deadline = @runner.deadline()
-    now = Clock.monotonic()
-    var remaining = grace - (now - began)
-    if caller_deadline is some(deadline) { remaining = min(remaining, deadline - now) }
-    if run_deadline is some(deadline) { remaining = min(remaining, deadline - now) }
+    (now, remaining) = period.measure(@runner)
     budgets = pool.share_out(remaining)
     wave = tickets.issue(index + 1, names, budgets)
-    allowance = Allowance.new(budgets, now + remaining, Duration.from_ms(pool.minimums_ms))
+    allowance = Allowance.new(budgets, now + remaining, pool.later_minimums())
 
-    // Whatever depends on a hook of this wave, or is in an earlier stage, has had its ticket ended.
-    spec is_in_turn = every ticket in wave, service in @order.services {
-      if service.needs.has(ticket.name)
-          or order.follows(@order.services, ticket.name, service.name) {
-        any entry in entries { entry.name == service.name }
-      }
-    }
-
-    // The time is shared among just the hooks of this wave and the later ones, by their terms.
-    spec own = demands[index]
-    spec later = sharing.joined(demands[index + 1..])
-    spec is_shared_out = wave.map(ticket => ticket.budget) == budgets
-      and sharing.are_shares(budgets, own + later, max(remaining.ms(), 0))
-      and sharing.are_safe(budgets, own, later, max(remaining.ms(), 0))
-
-    // The budgets fit in what's left of the caller's grace, unless the clock has gone backward.
-    spec left_us = max(grace.micros() - (now - began).micros(), 0)
-    spec is_in_grace = now < began or wave.sum(ticket => ticket.budget.ms()) <= left_us / 1000
-
-    prove is_in_turn
-    holds(proof_only(is_in_turn and is_shared_out and is_in_grace))
+    proof awaited_are_earlier(@order.services, waves, index)
+    holds(proof_only(is_in_turn(wave, entries, @order.services)))
+    holds(proof_only(is_shared_out(wave, demands[index], demands[index + 1..], remaining)))
+    holds(proof_only(is_in_grace(wave, grace, now - period.began)))
     entries.append(@runner.run_wave(wave, edit @hooks, allowance))
   }
 
@@ -307,29 +268,36 @@ pub fn Sequencer.drain(edit self, grace: Duration) -> Report uses tasks, Clock {
   drained
 }
 
+// Whatever depends on a hook of this wave, or is in an earlier stage, has had its ticket ended.
+spec fn is_in_turn(wave: [Ticket], entries: [Entry], services: [Service]) -> Bool {
+  every ticket in wave, service in services {
+    if service.needs.has(ticket.name) or order.follows(services, ticket.name, service.name) {
+      any entry in entries { entry.name == service.name }
+    }
+  }
+}
+
+// The time is shared among just the hooks of this wave and the later ones, by their terms.
+spec fn is_shared_out(
+  wave: [Ticket],
+  own: [Demand],
+  later_waves: [List<Demand>],
+  remaining: Duration,
+) -> Bool {
+  budgets = wave.map(ticket => ticket.budget)
+  later = sharing.joined(later_waves)
+  left_ms = max(remaining.ms(), 0)
+  sharing.are_shares(budgets, own + later, left_ms)
+    and sharing.are_safe(budgets, own, later, left_ms)
+}
+
+// The budgets fit in what's left of the caller's grace, unless the clock has gone backward.
+spec fn is_in_grace(wave: [Ticket], grace: Duration, elapsed: Duration) -> Bool {
+  left_us = max(grace.micros() - elapsed.micros(), 0)
+  elapsed < 0s or wave.sum(ticket => ticket.budget.ms()) <= left_us / 1000
+}
+
 // Claims `fact` at the line of the call. A `claim before` isn't proved in code that starts runs.
 fn holds(fact: ProofOnly<Bool>) {
   proved require fact
-}
-
-proof fn awaited_are_earlier(services: [Service], waves: [List<Text>], index: Int) {
-  require 0 <= index < waves.size
-  require every service in services {
-    any wave in waves { wave.has(service.name) }
-  }
-
-  require every first in 0..waves.size, second in 0..waves.size {
-    every dependent in waves[first], dependency in waves[second] {
-      if order.depends_on(services, dependent, dependency)
-          or order.follows(services, dependency, dependent) {
-        first < second
-      }
-    }
-  }
-
-  claim every name in waves[index], service in services {
-    if service.needs.has(name) or order.follows(services, name, service.name) {
-      any number in 0..index { waves[number].has(service.name) }
-    }
-  }
 }

@@ -131,7 +131,7 @@ pub type Pool {
   pub readonly waves: List<List<Demand>>,
   pub readonly next: Size,
   in_filling_order: List<Demand>,
-  pub readonly minimums_ms: Int,
+  minimums_ms: Int,
   weight: Int,
 }
   claim @next <= @waves.size and is_permutation(@in_filling_order, joined(@waves[@next..]))
@@ -155,6 +155,9 @@ pub fn Pool.new(waves: [List<Demand>]) -> Pool {
   demands.sort_with((a, b) => a.fills_before(b))
   Pool { waves, next: 0, in_filling_order: demands, minimums_ms, weight }
 }
+
+// The total of the minimums of the hooks that haven't been given their budgets.
+pub fn Pool.later_minimums(self) -> Duration { Duration.from_ms(@minimums_ms) }
 
 // Returns the next wave's budgets, and moves past it. The later waves' hooks count in the sharing
 // too, so that this one can't use up their time.
