@@ -72,7 +72,7 @@ spec fn is_account_of(entries: [Entry], planned: Order) -> Bool {
       }
     }
     and every i in 0..entries.size, j in 0..entries.size {
-      if order.follows(planned.services, entries[j].name, entries[i].name) {
+      if order.precedes(planned.services, entries[i].name, entries[j].name) {
         i < j and entries[i].wave < entries[j].wave
       }
     }
@@ -271,7 +271,7 @@ pub fn Sequencer.drain(edit self, grace: Duration) -> Report uses tasks, Clock {
 // Whatever depends on a hook of this wave, or is in an earlier stage, has had its ticket ended.
 spec fn is_in_turn(wave: [Ticket], entries: [Entry], services: [Service]) -> Bool {
   every ticket in wave, service in services {
-    if service.needs.has(ticket.name) or order.follows(services, ticket.name, service.name) {
+    if service.needs.has(ticket.name) or order.precedes(services, service.name, ticket.name) {
       any entry in entries { entry.name == service.name }
     }
   }

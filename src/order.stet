@@ -219,14 +219,21 @@ fn Order.stages(self) -> List<Int> {
       if not other.is_last and not reached[i] { count += 1 }
     }
 
-    stages[at] = 2 * count + 1
+    stage = stage_for_outlasting(count)
+    stages[at] = stage
+
+    // The ordinary services that it needs come no sooner than the next stage.
     for i, other in @services {
-      if not other.is_last and reached[i] { stages[i] = max(stages[i], 2 * count + 2) }
+      if not other.is_last and reached[i] { stages[i] = max(stages[i], stage + 1) }
     }
   }
 
   stages
 }
+
+// The stage of a last service that outlasts `count` ordinary ones. Stage 0 is for the ordinary
+// services that no last one needs. Each count then has two, for the last services and their needs.
+fn stage_for_outlasting(count: Int) -> Int { 1 + 2 * count }
 
 // `needs` has the positions of each service's registered dependencies.
 spec fn are_need_positions(needs: [List<Int>], services: [Service]) -> Bool {
@@ -279,19 +286,19 @@ fn reached_from(from: Int, needs: [List<Int>], services: ProofOnly<[Service]>) -
   reached
 }
 
-// The service at `later` has to wait for the one at `earlier`.
-spec fn waits_for(services: [Service], later: Int, earlier: Int) -> Bool {
+// The service at `earlier` has to be over before the one at `later` starts.
+spec fn holds_back(services: [Service], earlier: Int, later: Int) -> Bool {
   require 0 <= later < services.size, 0 <= earlier < services.size
 
   services[earlier].needs.has(services[later].name)
     or stage_of(services, earlier) < stage_of(services, later)
 }
 
-// The same, by name.
-pub spec fn follows(services: [Service], later: Str, earlier: Str) -> Bool {
+// The same, by name. As in `depends_on`, the one that drains first is named first.
+pub spec fn precedes(services: [Service], earlier: Str, later: Str) -> Bool {
   opaque
   any i in 0..services.size, j in 0..services.size {
-    services[i].name == earlier and services[j].name == later and waits_for(services, j, i)
+    services[i].name == earlier and services[j].name == later and holds_back(services, i, j)
   }
 }
 
@@ -309,7 +316,7 @@ pub proof fn last_follows_ordinary(services: [Service]) {
     if marked.is_last
         and not ordinary.is_last
         and (last_needs_only_last(services) or marked.needs.is_empty()) {
-      follows(services, marked.name, ordinary.name)
+      precedes(services, ordinary.name, marked.name)
     }
   }
 
@@ -320,48 +327,48 @@ pub proof fn last_follows_ordinary(services: [Service]) {
       stage_of(services, i) < stage_of(services, j)
     }
   } by {
-    needing_no_ordinary_is_late(services, j, i)
+    needing_no_ordinary_follows_all(services, j, i)
   }
 }
 
-// Draining the services in the order of their `turns` would keep every dependency, and let each
+// Draining the services in the order of their `ranks` would keep every dependency, and let each
 // last one follow all the ordinary ones that it doesn't depend on.
-spec fn is_ideal(services: [Service], turns: [Int]) -> Bool {
-  turns.size == services.size and every i in 0..services.size, j in 0..services.size {
-    if services[i].needs.has(services[j].name) or outlasts(services, j, i) { turns[i] < turns[j] }
+spec fn is_ideal(services: [Service], ranks: [Int]) -> Bool {
+  ranks.size == services.size and every i in 0..services.size, j in 0..services.size {
+    if services[i].needs.has(services[j].name) or outlasts(services, j, i) { ranks[i] < ranks[j] }
   }
 }
 
 // If there's any such order, the waves are one. And a service only follows those that it does in
 // every such order, so it's in the earliest wave that it can be.
-pub proof fn ideal_order_is_used(services: [Service], turns: [Int]) {
-  require is_ordered(services), is_ideal(services, turns)
+pub proof fn ideal_order_is_used(services: [Service], ranks: [Int]) {
+  require is_ordered(services), is_ideal(services, ranks)
 
   claim every i in 0..services.size, j in 0..services.size {
-    if outlasts(services, j, i) { follows(services, services[j].name, services[i].name) }
+    if outlasts(services, j, i) { precedes(services, services[i].name, services[j].name) }
   }
 
   claim every i in 0..services.size, j in 0..services.size {
-    if follows(services, services[j].name, services[i].name) { turns[i] < turns[j] }
+    if precedes(services, services[i].name, services[j].name) { ranks[i] < ranks[j] }
   }
 
   prove every i in 0..services.size, j in 0..services.size {
     if outlasts(services, j, i) { stage_of(services, i) < stage_of(services, j) }
   } by {
-    outlasted_is_earlier(services, turns, j, i)
+    outlasted_is_earlier(services, ranks, j, i)
   }
 
   prove every i in 0..services.size, j in 0..services.size {
-    if stage_of(services, i) < stage_of(services, j) { turns[i] < turns[j] }
+    if stage_of(services, i) < stage_of(services, j) { ranks[i] < ranks[j] }
   } by {
-    stages_keep_turns(services, turns, i, j)
+    stages_keep_ranks(services, ranks, i, j)
   }
 }
 
 // With no marks, only dependencies hold a service back.
 pub proof fn unmarked_follow_only_dependents(services: [Service], later: Str, earlier: Str) {
   require is_ordered(services), every service in services { not service.is_last }
-  claim if follows(services, later, earlier) { depends_on(services, earlier, later) }
+  claim if precedes(services, earlier, later) { depends_on(services, earlier, later) }
 }
 
 // Groups the names into waves. Each is in the first wave that follows all of its dependents', and
@@ -381,7 +388,7 @@ pub fn Order.waves(self) -> List<List<Text>> {
   // No wave is empty, and no service could have been in an earlier one.
   claim every wave in result { not wave.is_empty() }
   claim every number in 1..result.size, name in result[number] {
-    any earlier in result[number - 1] { follows(@services, name, earlier) }
+    any earlier in result[number - 1] { precedes(@services, earlier, name) }
   }
 
   claim every first in 0..result.size, second in 0..result.size {
@@ -392,7 +399,7 @@ pub fn Order.waves(self) -> List<List<Text>> {
 
   claim every first in 0..result.size, second in 0..result.size {
     every earlier in result[first], name in result[second] {
-      if follows(@services, name, earlier) { first < second }
+      if precedes(@services, earlier, name) { first < second }
     }
   }
 
@@ -433,55 +440,55 @@ fn Order.wave_numbers(self) -> List<Int> {
   claim every number in result { number >= 0 }
   claim every j in 0..result.size, number in 0..result[j] { result.has(number) }
   claim every i in 0..result.size, j in 0..result.size {
-    if waits_for(@services, j, i) { result[i] < result[j] }
+    if holds_back(@services, i, j) { result[i] < result[j] }
   }
 
   claim every j, number in result {
     number == 0
-      or any i in 0..result.size { result[i] == number - 1 and waits_for(@services, j, i) }
+      or any i in 0..result.size { result[i] == number - 1 and holds_back(@services, i, j) }
   }
 
   stages = @stages()
   proof stages_never_fall(@services)
   var numbers = List.filled(@services.size, 0), wave_count = 0
   var earliest = Map<Text, Int>()  // One more than the last wave that has a dependent of this name.
-  var turn = 0
+  var current = 0
   loop {
     invariant numbers.size == @services.size and wave_count >= 0
-    invariant fills_waves(stages, turn, 0, numbers, wave_count)
-    invariant is_earliest(@services, stages, turn, 0, numbers, earliest)
-    invariant is_in_order(@services, stages, turn, 0, numbers)
+    invariant fills_waves(stages, current, 0, numbers, wave_count)
+    invariant is_earliest(@services, stages, current, 0, numbers, earliest)
+    invariant is_in_order(@services, stages, current, 0, numbers)
 
     first_wave = wave_count
     for at, service in @services {
       invariant numbers.size == @services.size and 0 <= first_wave <= wave_count
-      invariant fills_waves(stages, turn, at, numbers, wave_count)
-      invariant is_earliest(@services, stages, turn, at, numbers, earliest)
-      invariant is_in_order(@services, stages, turn, at, numbers)
+      invariant fills_waves(stages, current, at, numbers, wave_count)
+      invariant is_earliest(@services, stages, current, at, numbers, earliest)
+      invariant is_in_order(@services, stages, current, at, numbers)
       invariant every i in 0..numbers.size {
-        if stages[i] < turn { numbers[i] < first_wave }
+        if stages[i] < current { numbers[i] < first_wave }
       }
 
       invariant first_wave == 0
-        or any i in 0..numbers.size { stages[i] < turn and numbers[i] == first_wave - 1 }
+        or any i in 0..numbers.size { stages[i] < current and numbers[i] == first_wave - 1 }
 
-      if stages[at] != turn { continue }
+      if stages[at] != current { continue }
       number = max(earliest.get(service.name) else 0, first_wave)
       numbers[at] = number
       wave_count = max(wave_count, number + 1)
       put_off(edit earliest, service.needs, number + 1)
     }
 
-    turn = next_stage(stages, turn) else return numbers
+    current = next_stage(stages, current) else return numbers
   }
 }
 
-// The first stage after `turn` that isn't empty.
-fn next_stage(stages: [Int], turn: Int) -> Int? {
-  claim if result is some(next) { next > turn }
-  claim every stage in stages { stage <= turn or (result is some(next) and next <= stage) }
+// The first stage after `current` that isn't empty.
+fn next_stage(stages: [Int], current: Int) -> Int? {
+  claim if result is some(next) { next > current }
+  claim every stage in stages { stage <= current or (result is some(next) and next <= stage) }
 
-  stages.filter(stage => stage > turn).min()
+  stages.filter(stage => stage > current).min()
 }
 
 // Keeps each of `names` out of the waves before `number`.

@@ -6,7 +6,7 @@ import tasks
 const hook_count = 5000
 
 data Unclean {}
-data OutOfTurn { name: Text }
+data OutOfOrder { name: Text }
 data TooSlow { took: Duration }
 
 // Any last hooks are expected to follow a chain.
@@ -47,7 +47,7 @@ fn register_and_drain(
     if report.entries.size != total or not report.is_clean() { fail Unclean {} }
     for entry in report.entries[hook_count..] {
       if not entry.name.starts_with("last") or entry.wave != hook_count + 1 {
-        fail OutOfTurn { name: entry.name }
+        fail OutOfOrder { name: entry.name }
       }
     }
 

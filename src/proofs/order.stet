@@ -110,7 +110,7 @@ proof fn reaches_only_last(services: [Service], from: Int, to: Int) {
   }
 }
 
-proof fn needing_no_ordinary_is_late(services: [Service], last: Int, ordinary: Int) {
+proof fn needing_no_ordinary_follows_all(services: [Service], last: Int, ordinary: Int) {
   require 0 <= last < services.size, 0 <= ordinary < services.size
   require services[last].is_last, not services[ordinary].is_last
   require last_needs_only_last(services) or services[last].needs.is_empty()
@@ -121,63 +121,63 @@ proof fn needing_no_ordinary_is_late(services: [Service], last: Int, ordinary: I
   }
 }
 
-proof fn reach_keeps_turns(services: [Service], turns: [Int], from: Int, to: Int) {
-  require is_ideal(services, turns), 0 <= from < services.size, 0 <= to < services.size
+proof fn reach_keeps_ranks(services: [Service], ranks: [Int], from: Int, to: Int) {
+  require is_ideal(services, ranks), 0 <= from < services.size, 0 <= to < services.size
   decreases to
-  claim if reaches(services, from, to) { from == to or turns[from] < turns[to] }
+  claim if reaches(services, from, to) { from == to or ranks[from] < ranks[to] }
 
   prove every i in from..to {
-    if reaches(services, from, i) { turns[from] <= turns[i] }
+    if reaches(services, from, i) { ranks[from] <= ranks[i] }
   } by {
-    reach_keeps_turns(services, turns, from, i)
+    reach_keeps_ranks(services, ranks, from, i)
   }
 }
 
 // If there's an ideal order, each last service's stage follows those of all that it outlasts.
-proof fn outlasted_is_earlier(services: [Service], turns: [Int], last: Int, ordinary: Int) {
-  require is_ideal(services, turns), 0 <= last < services.size, 0 <= ordinary < services.size
+proof fn outlasted_is_earlier(services: [Service], ranks: [Int], last: Int, ordinary: Int) {
+  require is_ideal(services, ranks), 0 <= last < services.size, 0 <= ordinary < services.size
   require outlasts(services, last, ordinary)
   claim stage_of(services, ordinary) < stage_of(services, last)
 
   prove every a in 0..services.size, b in 0..services.size {
-    if reaches(services, a, b) { turns[a] <= turns[b] }
+    if reaches(services, a, b) { ranks[a] <= ranks[b] }
   }
 
   ordinary_is_earlier(services, last, ordinary)
 }
 
-proof fn stages_keep_turns(services: [Service], turns: [Int], i: Int, j: Int) {
-  require is_ideal(services, turns), 0 <= i < services.size, 0 <= j < services.size
+proof fn stages_keep_ranks(services: [Service], ranks: [Int], i: Int, j: Int) {
+  require is_ideal(services, ranks), 0 <= i < services.size, 0 <= j < services.size
   require stage_of(services, i) < stage_of(services, j)
-  claim turns[i] < turns[j]
+  claim ranks[i] < ranks[j]
 
   if services[i].is_last and not services[j].is_last {
-    if outlasts(services, i, j) { outlasted_is_earlier(services, turns, i, j) }
-    reach_keeps_turns(services, turns, i, j)
+    if outlasts(services, i, j) { outlasted_is_earlier(services, ranks, i, j) }
+    reach_keeps_ranks(services, ranks, i, j)
   } else if not services[j].is_last {
     // The last service that holds `j` back comes between them.
     prove every holder in 0..services.size {
       if services[holder].is_last
           and reaches(services, holder, j)
           and stage_of(services, i) < last_stage(services, holder) {
-        turns[i] < turns[j]
+        ranks[i] < ranks[j]
       }
     }
   }
 }
 
-// Whether service `i` has its number, when `wave_numbers` has reached `at` in the stage `turn`.
-spec fn is_done(stages: [Int], turn: Int, at: Int, i: Int) -> Bool {
-  stages[i] < turn or (stages[i] == turn and i < at)
+// Whether service `i` has its number, when `wave_numbers` has reached `at` in the stage `current`.
+spec fn is_done(stages: [Int], current: Int, at: Int, i: Int) -> Bool {
+  stages[i] < current or (stages[i] == current and i < at)
 }
 
 // The numbers so far are just those below `wave_count`.
-spec fn fills_waves(stages: [Int], turn: Int, at: Int, numbers: [Int], wave_count: Int) -> Bool {
+spec fn fills_waves(stages: [Int], current: Int, at: Int, numbers: [Int], wave_count: Int) -> Bool {
   every i, number in numbers {
-    if is_done(stages, turn, at, i) { 0 <= number < wave_count }
+    if is_done(stages, current, at, i) { 0 <= number < wave_count }
   }
     and every number in 0..wave_count {
-      any i in 0..numbers.size { is_done(stages, turn, at, i) and numbers[i] == number }
+      any i in 0..numbers.size { is_done(stages, current, at, i) and numbers[i] == number }
     }
 }
 
@@ -185,17 +185,17 @@ spec fn fills_waves(stages: [Int], turn: Int, at: Int, numbers: [Int], wave_coun
 spec fn is_earliest(
   services: [Service],
   stages: [Int],
-  turn: Int,
+  current: Int,
   at: Int,
   numbers: [Int],
   earliest: Map<Text, Int>,
 ) -> Bool {
   every i, service in services, need in service.needs {
-    if is_done(stages, turn, at, i) { numbers[i] < (earliest.get(need) else 0) }
+    if is_done(stages, current, at, i) { numbers[i] < (earliest.get(need) else 0) }
   }
     and every name, first in earliest {
       any i, service in services {
-        is_done(stages, turn, at, i) and numbers[i] == first - 1 and service.needs.has(name)
+        is_done(stages, current, at, i) and numbers[i] == first - 1 and service.needs.has(name)
       }
     }
 }
@@ -204,17 +204,17 @@ spec fn is_earliest(
 spec fn is_in_order(
   services: [Service],
   stages: [Int],
-  turn: Int,
+  current: Int,
   at: Int,
   numbers: [Int],
 ) -> Bool {
   every j, number in numbers {
-    if is_done(stages, turn, at, j) {
+    if is_done(stages, current, at, j) {
       every i in 0..numbers.size {
-        if waits_for(services, j, i) { numbers[i] < number }
+        if holds_back(services, i, j) { numbers[i] < number }
       }
         and (number == 0
-          or any i in 0..numbers.size { numbers[i] == number - 1 and waits_for(services, j, i) })
+          or any i in 0..numbers.size { numbers[i] == number - 1 and holds_back(services, i, j) })
     }
   }
 }
