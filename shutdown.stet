@@ -17,8 +17,10 @@ import ./src/reaction { Allowance }
 import ./src/report
 import ./src/runner { Hook, Runner }
 import ./src/sharing { Pool }
+import ./src/stages
 import ./src/terms { Demand }
 import ./src/tickets { Ticket }
+import ./src/waves { waves_of }
 
 part src/proofs/shutdown
 
@@ -72,7 +74,7 @@ spec fn is_account_of(entries: [Entry], planned: Order) -> Bool {
       }
     }
     and every i in 0..entries.size, j in 0..entries.size {
-      if order.precedes(planned.services, entries[i].name, entries[j].name) {
+      if stages.precedes(planned.services, entries[i].name, entries[j].name) {
         i < j and entries[i].wave < entries[j].wave
       }
     }
@@ -206,14 +208,14 @@ fn Sequencer.demands_of(self, waves: [List<Text>]) -> List<List<Demand>> {
 pub fn Sequencer.plan(self, grace: Duration) -> Plan uses nothing {
   // Its waves are the order's, as the report's are.
   claim every entry in result.entries {
-    1 <= entry.wave <= @order.waves().size and @order.waves()[entry.wave - 1].has(entry.name)
+    1 <= entry.wave <= waves_of(@order).size and waves_of(@order)[entry.wave - 1].has(entry.name)
   }
 
   claim every service in @order.services {
     any entry in result.entries { entry.name == service.name }
   }
 
-  waves = @order.waves()
+  waves = waves_of(@order)
   plan.make(waves, @demands_of(waves), grace)
 }
 
@@ -236,14 +238,14 @@ pub fn Sequencer.drain(edit self, grace: Duration) -> Report uses tasks, Clock {
   // The report's waves are the order's, counted from 1.
   claim if old @drained is none {
     every entry in result.entries {
-      1 <= entry.wave <= @order.waves().size and @order.waves()[entry.wave - 1].has(entry.name)
+      1 <= entry.wave <= waves_of(@order).size and waves_of(@order)[entry.wave - 1].has(entry.name)
     }
   }
 
   if @drained is some(earlier) { return earlier }
 
   period = Grace.begin(grace)
-  waves = @order.waves()
+  waves = waves_of(@order)
   demands = @demands_of(waves)
   var pool = Pool.new(demands), entries = List<Entry>()
   for index, names in waves {
@@ -271,7 +273,7 @@ pub fn Sequencer.drain(edit self, grace: Duration) -> Report uses tasks, Clock {
 // Whatever depends on a hook of this wave, or is in an earlier stage, has had its ticket ended.
 spec fn is_in_turn(wave: [Ticket], entries: [Entry], services: [Service]) -> Bool {
   every ticket in wave, service in services {
-    if service.needs.has(ticket.name) or order.precedes(services, service.name, ticket.name) {
+    if service.needs.has(ticket.name) or stages.precedes(services, service.name, ticket.name) {
       any entry in entries { entry.name == service.name }
     }
   }

@@ -1,195 +1,48 @@
-fn Order.declare(edit self, name: Str, needs: [Text] = [], is_last: Bool = false) {
-  @add(Service { name, needs, is_last })
+pub fn declare(edit order: Order, name: Str, needs: [Text] = [], is_last: Bool = false) {
+  order.add(Service { name, needs, is_last })
 }
 
 fn Order.names(self) -> List<Text> { @services.map(service => service.name) }
 
 test "a service comes before its dependencies, whichever was registered first" {
   var order = Order.new()
-  order.declare("jobs", ["database"])
-  order.declare("database")
-  order.declare("web", ["jobs"])
+  declare(edit order, "jobs", ["database"])
+  declare(edit order, "database")
+  declare(edit order, "web", ["jobs"])
   expect order.names() == ["web", "jobs", "database"]
 }
 
 test "a name can't be registered twice" {
   var order = Order.new()
-  order.declare("web")
-  expect order.declare("web", ["jobs"]) fails :duplicate("web")
+  declare(edit order, "web")
+  expect declare(edit order, "web", ["jobs"]) fails :duplicate("web")
   expect order.services == [Service { name: "web", needs: [] }]
 }
 
 test "a service can't depend on itself" {
   var order = Order.new()
-  expect order.declare("web", ["jobs", "web"]) fails :cycle(["web", "web"])
+  expect declare(edit order, "web", ["jobs", "web"]) fails :cycle(["web", "web"])
 }
 
 test "the service that would close a cycle is refused, and can try again" {
   var order = Order.new()
-  order.declare("metrics", ["database"])
-  order.declare("web", ["cache", "jobs"])
-  order.declare("cache")
-  order.declare("jobs", ["database"])
-  expect order.declare("database", ["web"]) fails :cycle(["database", "web", "jobs", "database"])
-  expect order.declare("database") succeeds
+  declare(edit order, "metrics", ["database"])
+  declare(edit order, "web", ["cache", "jobs"])
+  declare(edit order, "cache")
+  declare(edit order, "jobs", ["database"])
+  expect declare(edit order, "database", ["web"]) fails :cycle([
+    "database", "web", "jobs", "database",
+  ])
+  expect declare(edit order, "database") succeeds
 }
 
 test "two routes to one dependency aren't a cycle" {
   var order = Order.new()
-  order.declare("database")
-  order.declare("jobs", ["database"])
-  order.declare("cache", ["database", "database"])
-  expect order.declare("web", ["jobs", "cache", "database"]) succeeds
+  declare(edit order, "database")
+  declare(edit order, "jobs", ["database"])
+  declare(edit order, "cache", ["database", "database"])
+  expect declare(edit order, "web", ["jobs", "cache", "database"]) succeeds
 }
 
 expect "{Refusal.cycle(["a", "b", "a"])}" == "dependency cycle: a -> b -> a"
 expect "{Refusal.duplicate("web")}" == "web is already registered"
-
-test "no services make no waves" { expect Order.new().waves().is_empty() }
-
-test "a service waits for its longest chain of dependents, and no longer" {
-  var order = Order.new()
-  order.declare("database")
-  order.declare("cache")
-  order.declare("jobs", ["database"])
-  order.declare("web", ["database", "jobs", "cache"])
-  order.declare("metrics")
-  waves = order.waves().map(wave => wave.sorted())
-  expect waves == [["metrics", "web"], ["cache", "jobs"], ["database"]]
-}
-
-test "a dependency that isn't registered holds nothing up" {
-  var order = Order.new()
-  order.declare("web", ["databse", "jobs"])
-  order.declare("jobs", ["databse"])
-  expect order.waves() == [["web"], ["jobs"]]
-  expect order.unknown_needs() == ["databse"]
-}
-
-test "last services follow the ordinary ones, and keep to their own dependencies" {
-  var order = Order.new()
-  order.declare("log", ["never registered"], is_last: true)
-  order.declare("metrics", ["log"], is_last: true)
-  expect order.waves() == [["metrics"], ["log"]]
-  order.declare("web", ["database", "log"])
-  order.declare("database")
-  expect order.waves() == [["web"], ["database"], ["metrics"], ["log"]]
-}
-
-test "a last service goes before the ordinary ones that it needs, and after the others" {
-  var order = Order.new()
-  order.declare("log", ["network"], is_last: true)
-  order.declare("network", ["resolver"])
-  order.declare("resolver")
-  order.declare("web", ["database", "resolver"])
-  order.declare("database")
-  expect order.waves() == [["web"], ["database"], ["log"], ["network"], ["resolver"]]
-
-  // One that needs no ordinary service still follows them all.
-  order.declare("metrics", is_last: true)
-  expect order.waves()[2..] == [["log"], ["network"], ["resolver"], ["metrics"]]
-}
-
-test "two last services that need different ordinary ones don't wait for each other" {
-  var order = Order.new()
-  order.declare("log", ["disk"], is_last: true)
-  order.declare("metrics", ["network"], is_last: true)
-  for name in ["disk", "network", "web"] { order.declare(name) }
-  waves = order.waves().map(wave => wave.sorted())
-  expect waves == [["web"], ["log", "metrics"], ["disk", "network"]]
-}
-
-// With few names, generated services often depend on each other.
-type Name = a | b | c | d | e | f
-data Declared { name: Name, needs: List<Name>, is_last: Bool } where needs.size <= 3
-
-// Whether a chain of dependencies leads from `from` to `to`. An empty one counts.
-fn leads_to(services: [Declared], from: Declared, to: Declared) -> Bool {
-  var reached: List<Declared> = [from]
-  for _ in services {
-    reached =
-      services.filter(next => next == from or reached.any(each => each.needs.has(next.name)))
-  }
-
-  reached.has(to)
-}
-
-// README.md's rule. A last service goes by how many ordinary ones it needs, most first, and an
-// ordinary one comes just after all the last ones that need it.
-fn model_stage(services: [Declared], service: Declared) -> (Int, Bool) {
-  holders = services.filter(other => other.is_last and leads_to(services, other, service))
-  counts = (if service.is_last { [service].list() } else { holders }).map(last => {
-    services.count(other => not other.is_last and leads_to(services, last, other))
-  })
-
-  (-(counts.min() else services.size + 1), not service.is_last)
-}
-
-// Peels off the services that have nothing left to wait for, and gets stuck at a cycle.
-fn peel(services: [Declared], is_after: fn(Declared, Declared) -> Bool) -> List<List<Text>>? {
-  var left = copy services, waves = List<List<Text>>()
-  while not left.is_empty() {
-    ready = left.filter(service => {
-      not left.any(other => other.needs.has(service.name) or is_after(service, other))
-    })
-
-    if ready.is_empty() { return none }
-    waves.push(ready.map(service => Text(service.name.name)).sorted())
-    left.retain(service => not ready.has(service))
-  }
-
-  waves
-}
-
-fn model_waves(services: [Declared]) -> List<List<Text>>? {
-  peel(services, (service, other) => model_stage(services, other) < model_stage(services, service))
-}
-
-// From the ticket's words, and not from the stages. It's none if there's no such order.
-fn ideal_waves(services: [Declared]) -> List<List<Text>>? {
-  peel(services, (service, other) => {
-    service.is_last and not other.is_last and not leads_to(services, service, other)
-  })
-}
-
-test "each last service follows all that it doesn't need, whenever they all can" (
-  needs: [[Name; 2]; 6],
-  marks: [Bool; 6],
-) {
-  var order = Order.new(), accepted = List<Declared>()
-  for at, name in Name.all {
-    service = Declared { name, needs: needs[at].filter(need => need != name), is_last: marks[at] }
-    order.declare(name.name, service.needs.map(need => Text(need.name)), service.is_last) catch _ {
-      continue
-    }
-
-    accepted.push(service)
-    waves = order.waves().map(wave => wave.sorted())
-    expect waves == (ideal_waves(accepted) else model_waves(accepted) else panic("it's no cycle"))
-  }
-}
-
-test "refusals and waves agree with a plain model" (attempts: List<Declared>) {
-  unmarked = attempts.map(attempt => Declared { ..attempt, is_last: false })
-  var order = Order.new(), accepted = List<Declared>()
-  for attempt in each(attempts, unmarked) {
-    name = attempt.name.name
-    needs = attempt.needs.map(need => Text(need.name))
-    if accepted.any(service => service.name == attempt.name) {
-      expect order.declare(name, needs, attempt.is_last) fails :duplicate(_)
-    } else if model_waves(accepted + [attempt]) is none {
-      expect order.declare(name, needs, attempt.is_last) fails :cycle(_)
-    } else {
-      order.declare(name, needs, attempt.is_last)
-      accepted.push(attempt)
-    }
-
-    expect model_waves(accepted) == order.waves().map(wave => wave.sorted())
-    unknown = Name.all.filter(each => {
-      accepted.any(service => service.needs.has(each))
-        and not accepted.any(service => service.name == each)
-    })
-
-    expect order.unknown_needs().sorted() == unknown.map(each => Text(each.name))
-  }
-}

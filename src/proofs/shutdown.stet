@@ -37,14 +37,14 @@ proof fn awaited_are_earlier(services: [Service], waves: [List<Text>], index: In
   require every first in 0..waves.size, second in 0..waves.size {
     every dependent in waves[first], dependency in waves[second] {
       if order.depends_on(services, dependent, dependency)
-          or order.precedes(services, dependent, dependency) {
+          or stages.precedes(services, dependent, dependency) {
         first < second
       }
     }
   }
 
   claim every name in waves[index], service in services {
-    if service.needs.has(name) or order.precedes(services, service.name, name) {
+    if service.needs.has(name) or stages.precedes(services, service.name, name) {
       any number in 0..index { waves[number].has(service.name) }
     }
   }
