@@ -2,6 +2,27 @@
 
 part of stages
 
+// How many of the ordinary services before `end` the one at `last` needs, directly or not.
+spec fn ordinary_needs(services: [Service], last: Int, end: Int) -> Int {
+  require 0 <= last < services.size, 0 <= end <= services.size
+  decreases end
+
+  if end == 0 { return 0 }
+  is_needed = not services[end - 1].is_last and reaches(services, last, end - 1)
+  ordinary_needs(services, last, end - 1) + Int(is_needed)
+}
+
+// Last services go by how many ordinary ones they need, with the most first. Those that need the
+// same number share a stage.
+pub proof fn most_needs_go_first(services: [Service], a: Int, b: Int) {
+  require 0 <= a < services.size, 0 <= b < services.size
+  require services[a].is_last, services[b].is_last
+  claim (stage_of(services, a) < stage_of(services, b))
+    == (ordinary_needs(services, a, services.size) > ordinary_needs(services, b, services.size))
+
+  each_is_needed_or_outlasted(services, a, b, services.size)
+}
+
 spec fn last_needs_only_last(services: [Service]) -> Bool {
   every dependent in services, dependency in services {
     if dependent.is_last and dependent.needs.has(dependency.name) { dependency.is_last }

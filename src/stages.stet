@@ -1,5 +1,8 @@
 // The stages in which services drain, which put the last ones after the ordinary ones.
-// README.md has the rule, under "Going last".
+//
+// README.md's rule, under "Going last", counts the ordinary services that a last one needs. The
+// code counts the rest of them, which it "outlasts", so that a higher count is a later stage. The
+// two agree, as `most_needs_go_first` proves.
 
 import ./order { Order, Service, depends_on, is_ordered }
 

@@ -40,6 +40,17 @@ proof fn reach_is_transitive(services: [Service], from: Int, via: Int, to: Int) 
   }
 }
 
+// For any last service, the two counts add up to the number of ordinary services.
+proof fn each_is_needed_or_outlasted(services: [Service], a: Int, b: Int, end: Int) {
+  require 0 <= a < services.size, 0 <= b < services.size, 0 <= end <= services.size
+  require services[a].is_last, services[b].is_last
+  decreases end
+  claim ordinary_needs(services, a, end) + outlasted(services, a, end)
+    == ordinary_needs(services, b, end) + outlasted(services, b, end)
+
+  if end > 0 { each_is_needed_or_outlasted(services, a, b, end - 1) }
+}
+
 // If `later` outlasts all that `earlier` does, it outlasts as many, and more if there's another.
 proof fn outlasted_grows(services: [Service], earlier: Int, later: Int, end: Int) {
   require 0 <= earlier < services.size, 0 <= later < services.size, 0 <= end <= services.size
