@@ -1,5 +1,5 @@
 import ./terms { Terms }
-import /tests/sharing_model { Ask }
+import /test/support/sharing_model { Ask }
 
 fn pool_of(waves: [List<Terms>]) -> Pool {
   Pool.new(waves.map(wave => wave.map(asked => terms.accept("hook", asked) catch _ {
@@ -77,7 +77,7 @@ fn terms_of(ask: Ask) -> Terms {
   Terms { weight: ask.weight, minimum: 1ms * ask.minimum, cap: ask.cap.map(cap => 1ms * cap) }
 }
 
-test "every wave's budgets agree with the ticket's steps" (drawn: DrawnWaves, large: Scale) {
+test "every wave's budgets agree with README.md's four steps" (drawn: DrawnWaves, large: Scale) {
   scale = each(1, large)
   waves = drawn.map(wave => wave.map(hook => hook.ask(scale)))
   for step in 0..600 by 7 {

@@ -100,7 +100,7 @@ fn model_waves(services: [Declared]) -> List<List<Text>>? {
   peel(services, (service, other) => model_stage(services, other) < model_stage(services, service))
 }
 
-// From the ticket's words, and not from the stages. It's none if there's no such order.
+// From rule 10 in NOTES.md, and not from the stages. It's none if there's no such order.
 fn ideal_waves(services: [Declared]) -> List<List<Text>>? {
   peel(services, (service, other) => {
     service.is_last and not other.is_last and not leads_to(services, service, other)

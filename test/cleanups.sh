@@ -3,7 +3,7 @@
 set -e
 work=$(mktemp -d)
 trap 'rm -rf "$work"' EXIT
-stet build tests/cleanups.stet -o "$work/cleanups"
+stet build test_programs/cleanups.stet -o "$work/cleanups"
 
 # Runs the program with the arguments $1 and $2. It has to end, and to count the outcomes as $3.
 check() {

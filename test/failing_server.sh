@@ -4,7 +4,7 @@ set -e
 . test/support/app.sh
 check_readme_shows demo/layout.stet serve_and_drain
 copy_in demo/layout.stet
-build_in_app tests/failing_server.stet server
+build_in_app test_programs/failing_server.stet server
 
 check_output() {
   sed -E 's/ \([0-9]+ of [0-9]+ ms\)//' "$work/out" > "$work/actual"

@@ -3,7 +3,7 @@
 # imports the package.
 set -e
 . test/support/app.sh
-build_in_app tests/overruns.stet overruns
+build_in_app test_programs/overruns.stet overruns
 
 timeout -s KILL 200 "$work/overruns"
 test "$(cat cleanup.txt)" = saved

@@ -2,9 +2,9 @@
 # Checks on the real clock how long a hook's uncanceled work gets, in an importing app.
 set -e
 . test/support/app.sh
-build_in_app tests/shielded.stet restricted
+build_in_app test_programs/shielded.stet restricted
 trust_package
-build_in_app tests/shielded.stet trusted
+build_in_app test_programs/shielded.stet trusted
 
 # Runs the program $1 in the mode $2, and compares what it prints and saves with standard input.
 check() {
@@ -15,7 +15,7 @@ check() {
 }
 
 # README.md's hook saves its job.
-check_readme_shows tests/shielded.stet take_jobs
+check_readme_shows test_programs/shielded.stet take_jobs
 check restricted outside_limit <<'END'
 at 8 s of 25: finished
 the scope ended at 8 s

@@ -3,7 +3,7 @@
 set -e
 work=$(mktemp -d)
 trap 'rm -rf "$work"' EXIT
-stet build tests/unruly.stet -o "$work/unruly"
+stet build test_programs/unruly.stet -o "$work/unruly"
 
 # Runs the program in the mode $1, sends it SIGTERM, and compares its output with standard input.
 check() {

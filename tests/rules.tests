@@ -3,7 +3,7 @@
 import shutdown { Plan, Report, Sequencer, Terms }
 import sim
 import tasks
-import ./sharing_model { Ask }
+import /test/support/sharing_model { Ask }
 
 type Name = a | b | c | d | e | f
 type Behavior = returns | gives_up | panics | ignores_deadline | cleans_up_slowly
@@ -247,7 +247,7 @@ fn model_stage(services: [Service], service: Service) -> (Int, Bool) {
   (-(counts.min() else services.size + 1), not service.is_last)
 }
 
-// The model, from the words of SPEC.md, the tickets and NOTES.md. Returns the report's entries by
+// The model, from the words of SPEC.md, README.md and NOTES.md. Returns the report's entries by
 // name, and the time taken.
 fn model(
   services: [Service],

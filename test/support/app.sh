@@ -8,12 +8,14 @@ stet new "$work/app" tool empty
 cd "$work/app"
 stet add "$package" acme/shutdown
 echo '  may use Clock, tasks' >> package.stet
-mkdir demo tests
+mkdir -p demo tests test/support test_programs
 
 # Copies the package's file $1 to the same place in the app.
 copy_in() {
   sed 's|^import shutdown|import acme/shutdown|' "$package/$1" > "$1"
 }
+
+for file in "$package"/test/support/*.stet; do copy_in "test/support/${file##*/}"; done
 
 # Builds the package's program $1 in the app, as $work/$2.
 build_in_app() {

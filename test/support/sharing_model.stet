@@ -1,4 +1,4 @@
-// The ticket's four steps of sharing, done slowly and just as it words them.
+// The four steps of README.md's "How the grace is shared", done slowly and just as it words them.
 
 // Times are in milliseconds.
 pub data Ask { weight: Int, minimum: Int, cap: Int? }

@@ -2,7 +2,7 @@
 
 import shutdown { Sequencer }
 import tasks
-import ../demo/layout
+import /demo/layout
 
 const closed = tasks.Notify.new()
 
