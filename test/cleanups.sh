@@ -1,8 +1,7 @@
 #!/bin/sh
 # Checks on the real runtime how far rule 3 of NOTES.md holds for a cleanup that computes.
 set -e
-work=$(mktemp -d)
-trap 'rm -rf "$work"' EXIT
+. test/support/run.sh
 stet build test_programs/cleanups.stet -o "$work/cleanups"
 
 # Runs the program with the arguments $1 and $2. It has to end, and to count the outcomes as $3.

@@ -23,13 +23,7 @@ wave 2: db finished
 wave 3: log finished
 END
 
-: > "$work/out"
-# The signal goes straight to the program, since `timeout` may not be ready to pass it on.
-timeout -s KILL 60 sh -c 'echo $$ > "$0"; exec "$@"' "$work/pid" "$work/server" > "$work/out" 2>&1 &
-pid=$!
-until grep -q ready "$work/out"; do kill -0 $pid; sleep 0.1; done
-kill -TERM "$(cat "$work/pid")"
-wait $pid
+run_until_sigterm ready 0 "$work/server" 2>> "$work/out"
 check_output <<'END'
 ready
 web has 83 tenths of a second

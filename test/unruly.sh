@@ -1,20 +1,12 @@
 #!/bin/sh
 # Checks on the real runtime that hooks which never yield don't stop the rest from draining.
 set -e
-work=$(mktemp -d)
-trap 'rm -rf "$work"' EXIT
+. test/support/run.sh
 stet build test_programs/unruly.stet -o "$work/unruly"
 
 # Runs the program in the mode $1, sends it SIGTERM, and compares its output with standard input.
 check() {
-  : > "$work/out"
-  # The signal goes straight to the program, since `timeout` may not be ready to pass it on.
-  timeout -s KILL 60 sh -c 'echo $$ > "$0"; exec "$@"' "$work/pid" \
-    "$work/unruly" "$1" > "$work/out" &
-  pid=$!
-  until grep -q ready "$work/out"; do kill -0 $pid; sleep 0.1; done
-  kill -TERM "$(cat "$work/pid")"
-  wait $pid
+  run_until_sigterm ready 0 "$work/unruly" "$1"
   diff - "$work/out"
 }
 

@@ -1,8 +1,7 @@
 # For scripts that try the package from an app that has added it, as a user's has. The runtime gives
 # a package fewer rights than it gives this project's own code. Sourcing this leaves you in the app.
 package=$PWD
-work=$(mktemp -d)
-trap 'rm -rf "$work"' EXIT
+. test/support/run.sh
 
 stet new "$work/app" tool empty
 cd "$work/app"
