@@ -2,14 +2,13 @@
 // take that for a short time.
 
 import shutdown
-import tasks
+import /test/support/spend { compute_for, wait }
 
 data Unfinished { report: Text }
 
 fn compute_and_wait() {
-  end = Clock.monotonic() + 100ms
-  while Clock.monotonic() < end {}
-  _ = tasks.sleep(20ms)
+  compute_for(100ms)
+  wait(20ms)
 }
 
 fn main() {

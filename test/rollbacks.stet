@@ -3,6 +3,7 @@
 
 import shutdown
 import tasks
+import /test/support/spend { compute_for }
 
 shared port Rollbacks = Names { add, all }
 
@@ -17,11 +18,6 @@ type Cleanup = shielded | uncanceled | on_drop
 unique type Transaction { name: Text } cleanup roll_back(name)
 
 data Skipped { names: List<Text> }
-
-fn compute_for(time: Duration) {
-  end = Clock.monotonic() + time
-  while Clock.monotonic() < end {}
-}
 
 fn roll_back(name: Str) {
   if tasks.sleep(1ms) is :woke { Rollbacks.add(name) }

@@ -5,10 +5,7 @@
 
 import shutdown
 import tasks
-
-fn spin() {
-  while Clock.monotonic() < MonotonicTime.distant_future() {}
-}
+import /test/support/spend { spin }
 
 fn compute_and_yield() {
   while Clock.monotonic() < MonotonicTime.distant_future() { _ = tasks.yield_now() }

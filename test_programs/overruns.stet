@@ -3,15 +3,9 @@
 import io
 import shutdown { Report, Sequencer, Terms }
 import tasks
+import /test/support/spend { compute_for, wait }
 
 data TimeLost { case: Text, report: Text }
-
-fn wait(time: Duration) { _ = tasks.sleep(time) }
-
-fn compute_for(time: Duration) {
-  end = Clock.monotonic() + time
-  while Clock.monotonic() < end {}
-}
 
 fn wait_and_spin(time: Duration) {
   wait(time)

@@ -5,15 +5,7 @@ import runtime
 import shutdown { Sequencer }
 import sockets
 import tasks
-
-fn spin() {
-  while Clock.monotonic() < MonotonicTime.distant_future() {}
-}
-
-fn compute_for(time: Duration) {
-  end = Clock.monotonic() + time
-  while Clock.monotonic() < end {}
-}
+import /test/support/spend { compute_for, spin }
 
 // Tries its wait again each time that the deadline interrupts it.
 fn ignore_deadline() {

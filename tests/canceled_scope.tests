@@ -4,8 +4,7 @@
 import shutdown { Report, Sequencer }
 import sim
 import tasks
-
-fn wait(time: Duration) { _ = tasks.sleep(time) }
+import /test/support/spend { wait }
 
 fn register_stuck_web(edit hooks: Sequencer) {
   sim.set_max_delay(0ms)

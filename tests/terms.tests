@@ -5,8 +5,7 @@ import shutdown {
 }
 import sim
 import tasks
-
-fn wait(time: Duration) { _ = tasks.sleep(time) }
+import /test/support/spend { wait }
 
 fn budgets(drained: Report) -> List<(Text, Duration)> {
   drained.entries.map(entry => (entry.name, entry.budget)).sorted()

@@ -4,6 +4,7 @@
 import shutdown { Terms }
 import sim
 import tasks
+import /test/support/spend { wait }
 
 // test/imported.sh sets this, for an app that has added the package and doesn't trust it.
 const is_restricted = false
@@ -21,8 +22,6 @@ fn Work.stopped_at(self) -> MonotonicTime? { @stopped_at }
 with Progress = Work {}
 
 data Broken {}
-
-fn wait(time: Duration) { _ = tasks.sleep(time) }
 
 fn work(time: Duration, is_rollback: Bool) {
   if is_rollback { wait(forever) }
