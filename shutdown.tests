@@ -1,25 +1,7 @@
 import sim
+import /test/support/journal { Events, Journal, started_names, starts_after, work }
 
-// Records when each hook starts, and the budget that it's given.
-shared port Journal = Starts { note, all }
-
-data Start { name: Text, at: MonotonicTime, budget: Duration }
-type Starts { starts: List<Start> = [] }
-
-fn Starts.note(edit self, start: Start) { @starts.push(start) }
-fn Starts.all(self) -> List<Start> { @starts }
-
-with Journal = Starts {}
-
-fn work(name: Str, budget: Duration, time: Duration) {
-  Journal.note(Start { name, at: Clock.monotonic(), budget })
-  _ = tasks.sleep(time)
-}
-
-// Each start so far, with its time after `since` and its budget.
-fn starts(since: MonotonicTime) -> List<(Text, Duration, Duration)> {
-  Journal.all().map(start => (start.name, start.at - since, start.budget))
-}
+with Journal = Events {}
 
 fn outcomes(drained: Report) -> List<Outcome> { drained.entries.map(entry => entry.outcome) }
 
@@ -35,7 +17,7 @@ test "the listener drains first and the database last, and unused time is passed
     register_three(edit hooks, 2s)
     began = Clock.monotonic()
     expect hooks.drain(30s).is_clean()
-    expect starts(began) == [("web", 0s, 10s), ("jobs", 2s, 14s), ("database", 6s, 24s)]
+    expect starts_after(began) == [("web", 0s, 10s), ("jobs", 2s, 14s), ("database", 6s, 24s)]
   })
 }
 
@@ -49,7 +31,7 @@ test "a stuck hook is abandoned and reported, and the rest still drain" {
       "wave 3: database (1000 of 16000 ms) finished",
     ]
 
-    expect starts(began) == [("web", 0s, 10s), ("jobs", 10s, 10s), ("database", 14s, 16s)]
+    expect starts_after(began) == [("web", 0s, 10s), ("jobs", 10s, 10s), ("database", 14s, 16s)]
   })
 }
 
@@ -127,7 +109,7 @@ test "a refused hook never runs, and doesn't replace the one that has its name" 
       "jobs", "web", "jobs",
     ])
     expect outcomes(hooks.drain(1s)) == [:finished]
-    expect Journal.all().map(start => start.name) == ["web"]
+    expect started_names() == ["web"]
   })
 }
 
@@ -139,7 +121,7 @@ test "a second drain runs nothing, and nothing can be registered for it" {
     expect hooks.drain(30s) == first
   })
 
-  expect Journal.all().size == 3
+  expect started_names().size == 3
 }
 
 test "a misspelled dependency can be found at startup, and is reported" {
@@ -165,7 +147,7 @@ test "with no grace left, no hook starts" {
     expect outcomes(drained) == List.filled(3, Outcome.abandoned(:no_time))
   })
 
-  expect Journal.all().is_empty()
+  expect started_names().is_empty()
 }
 
 test "the grace can be forever" {
@@ -180,7 +162,7 @@ test "the caller's deadline shortens the grace" {
     register_three(edit hooks, 1h)
     began = Clock.monotonic()
     _ = tasks.limit_waits(15s, () => hooks.drain(30s))
-    expect starts(began) == [("web", 0s, 5s), ("jobs", 5s, 5s), ("database", 9s, 6s)]
+    expect starts_after(began) == [("web", 0s, 5s), ("jobs", 5s, 5s), ("database", 9s, 6s)]
   })
 }
 
@@ -190,7 +172,7 @@ test "a cancel abandons the running hook, and starts no others" {
     began = Clock.monotonic()
     drained = tasks.cancel_when(() => hooks.drain(30s), () => { _ = tasks.sleep(3s) })
     expect outcomes(drained) == [:finished, :abandoned(:canceled), :abandoned(:canceled)]
-    expect Journal.all().size == 2 and Clock.monotonic() - began == 3s
+    expect started_names().size == 2 and Clock.monotonic() - began == 3s
   })
 }
 
@@ -207,7 +189,7 @@ test "a cancel reaches the running hook at once, and the scope waits for its cle
     expect Clock.monotonic() - began == 3s
   })
 
-  expect starts(began) == [("cleanup", 3s, 30s)] and Clock.monotonic() - began == 5s
+  expect starts_after(began) == [("cleanup", 3s, 30s)] and Clock.monotonic() - began == 5s
 }
 
 test "a hook that had overrun before the cancel is reported as overrunning" {
@@ -243,7 +225,7 @@ test "no hook runs if the scope ends without a drain" {
     if is_failing { fail QueueGone { jobs: 3 } }
   }) catch _ {}
 
-  expect Journal.all().is_empty()
+  expect started_names().is_empty()
 }
 
 test "any text is a name, and names are compared exactly" {
@@ -284,7 +266,7 @@ test "a hook that had no time gets no second chance" {
       and "{late}" == "the hooks have already been drained"
   })
 
-  expect Journal.all().is_empty()
+  expect started_names().is_empty()
 }
 
 test "bad terms and a cancel are put into words" {

@@ -1,32 +1,23 @@
 import sim
 import server/fakes { FakeSignal }
+import /test/support/journal { Events, Journal, note_end, started_names, starts_after, work }
 
 const signal_after = 100s
 
 const closed = tasks.Notify.new()
 
-data Start { name: Text, at: MonotonicTime, budget: Duration }
-type Events { starts: List<Start> = [], ends: List<Text> = [] }
-
-fn Events.start(edit self, start: Start) { @starts.push(start) }
-fn Events.end(edit self, name: Str) { @ends.push(name) }
-fn Events.all(self) -> Events { self }
-
-shared port Journal = Events { start, end, all }
-
 with Journal = Events {}, Signal = FakeSignal { at_ms: signal_after.ms() }
 
-fn work(name: Str, budget: Duration) {
-  Journal.start(Start { name, at: Clock.monotonic(), budget })
-  if tasks.sleep(7s) is :woke { Journal.end(name) }
+fn drain_service(name: Str, budget: Duration) {
+  work(name, budget, 7s)
   if name == "web" { closed.wake_all() }
 }
 
 // Together these take longer than the 5 s that a canceled scope would leave them.
 fn register_three(edit hooks: Sequencer) {
-  hooks.register("log", [], budget => work("log", budget), is_last: true)
-  hooks.register("db", [], budget => work("db", budget))
-  hooks.register("web", ["db"], budget => work("web", budget))
+  hooks.register("log", [], budget => drain_service("log", budget), is_last: true)
+  hooks.register("db", [], budget => drain_service("db", budget))
+  hooks.register("web", ["db"], budget => drain_service("web", budget))
 }
 
 type Fate = is_closed | fails_by_itself | panics_in_isolation
@@ -35,7 +26,7 @@ data Broken {}
 
 fn serve(fate: Fate, time: Duration) {
   if fate is :is_closed {
-    if closed.wait() is :woke { Journal.end("server") }
+    if closed.wait() is :woke { note_end("server") }
     return
   }
 
@@ -59,13 +50,8 @@ test "every hook drains with its whole budget, whenever the server fails" (
   expect (code == 0) == (fate is :is_closed)
 
   stopped = began + if fate is :is_closed { signal_after } else { min(time, signal_after) }
-  expect Journal.all().starts == [
-    Start { name: "web", at: stopped, budget: 8s },
-    Start { name: "db", at: stopped + 7s, budget: 8500ms },
-    Start { name: "log", at: stopped + 14s, budget: 10s },
-  ]
-
-  expect Journal.all().ends.filter(name => name != "server") == ["web", "db", "log"]
+  expect starts_after(stopped) == [("web", 0s, 8s), ("db", 7s, 8500ms), ("log", 14s, 10s)]
+  expect Journal.all().ends.keys().filter(name => name != "server") == ["web", "db", "log"]
   expect Journal.all().ends.has("server") == (fate is :is_closed)
 }
 
@@ -79,7 +65,7 @@ test "a drain that's canceled on purpose still stops at once" {
   )
 
   expect code == 1 and Clock.monotonic() - began == cancel_after
-  expect Journal.all().starts.map(start => start.name) == ["web"] and Journal.all().ends.is_empty()
+  expect started_names() == ["web"] and Journal.all().ends.is_empty()
 }
 
 test "a server that just returns doesn't start the drain"
@@ -88,23 +74,21 @@ test "a server that just returns doesn't start the drain"
   began = Clock.monotonic()
   code = serve_and_drain(
     2s,
-    (edit hooks) => hooks.register("web", [], budget => {
-      Journal.start(Start { name: "web", at: Clock.monotonic(), budget })
-    }),
+    (edit hooks) => hooks.register("web", [], budget => work("web", budget, 0s)),
     () => { _ = tasks.sleep(1s) },
   )
 
-  expect code == 0 and Journal.all().starts == [Start { name: "web", at: began + 10s, budget: 2s }]
+  expect code == 0 and starts_after(began) == [("web", 10s, 2s)]
 }
 
 fn register_cycle(edit hooks: Sequencer) {
-  hooks.register("web", ["db"], budget => work("web", budget))
-  hooks.register("db", ["web"], budget => work("db", budget))
+  hooks.register("web", ["db"], budget => drain_service("web", budget))
+  hooks.register("db", ["web"], budget => drain_service("db", budget))
 }
 
 test "after a refusal, the server never starts and no hook runs" {
   expect serve_and_drain(2s, register_cycle, () => panic("it was started")) fails shutdown.Refusal(
     refusal
   ) and "{refusal}" == "dependency cycle: db -> web -> db"
-  expect Journal.all().starts.is_empty()
+  expect started_names().is_empty()
 }

@@ -2,34 +2,18 @@
 
 import shutdown { AlreadyDrained, BadTerm, Refusal, Sequencer, Terms }
 import sim
-import tasks
+import /test/support/journal { Events, Journal, start_of, work }
 
-// Records when each hook starts.
-shared port Journal = Starts { note, time_of }
-
-type Starts { times: Map<Text, MonotonicTime> = Map() }
-
-fn Starts.note(edit self, name: Str, at: MonotonicTime) { @times[name] = at }
-
-fn Starts.time_of(self, name: Str) -> MonotonicTime {
-  @times.get(name) else panic("it didn't start")
-}
-
-with Journal = Starts {}
-
-fn work(name: Str, time: Duration) {
-  Journal.note(name, Clock.monotonic())
-  _ = tasks.sleep(time)
-}
+with Journal = Events {}
 
 // Registers the usual hook of each name, in that order.
 fn register_usual(edit hooks: Sequencer, names: [Text]) {
   sim.set_max_delay(0ms)
   for name in names {
     match name {
-      "web" => hooks.register("web", ["db"], _ => work("web", 100ms))
-      "db" => hooks.register("db", [], _ => work("db", 50ms))
-      else => hooks.register(name, [], _ => work(name, 10ms), is_last: true)
+      "web" => hooks.register("web", ["db"], budget => work("web", budget, 100ms))
+      "db" => hooks.register("db", [], budget => work("db", budget, 50ms))
+      else => hooks.register(name, [], budget => work(name, budget, 10ms), is_last: true)
     }
   }
 }
@@ -43,7 +27,7 @@ fn expect_log_goes_last(edit hooks: Sequencer) {
     "wave 3: log (10 of 750 ms) finished",
   ]
 
-  expect drained.is_clean() and Journal.time_of("log") - began == 150ms
+  expect drained.is_clean() and start_of("log") - began == 150ms
 }
 
 test "the log goes last, in each order of registration" {
@@ -59,7 +43,7 @@ test "the log goes last, in each order of registration" {
 test "without the mark, the log is in the first wave" {
   shutdown.scope((edit hooks) => {
     register_usual(edit hooks, ["web", "db"])
-    hooks.register("log", [], _ => work("log", 10ms))
+    hooks.register("log", [], budget => work("log", budget, 10ms))
     expect "{hooks.drain(900ms)}".lines().sorted() == [
       "wave 1: log (10 of 300 ms) finished",
       "wave 1: web (100 of 300 ms) finished",
@@ -83,7 +67,7 @@ test "two last hooks share a wave, in the plan and in the drain" {
     began = Clock.monotonic()
     expect "{hooks.drain(1s)}".lines()[2..].sorted()
       == ["wave 3: log (10 of 425 ms) finished", "wave 3: metrics (10 of 425 ms) finished"]
-    for name in ["log", "metrics"] { expect Journal.time_of(name) - began == 150ms }
+    for name in ["log", "metrics"] { expect start_of(name) - began == 150ms }
     expect hooks.plan(1s) == plan
   })
 }
@@ -94,10 +78,10 @@ test "a bad shutdown is still logged" {
   sim.set_max_delay(0ms)
   shutdown.scope((edit hooks) => {
     terms = Terms { minimum: 200ms, cap: 200ms }
-    hooks.register_with("log", [], terms, _ => work("log", 150ms), is_last: true)
-    hooks.register("web", ["db"], _ => work("web", forever))
-    hooks.register("db", [], _ => {
-      work("db", 50ms)
+    hooks.register_with("log", [], terms, budget => work("log", budget, 150ms), is_last: true)
+    hooks.register("web", ["db"], budget => work("web", budget, forever))
+    hooks.register("db", [], budget => {
+      work("db", budget, 50ms)
       fail DiskFull {}
     })
 
@@ -108,13 +92,13 @@ test "a bad shutdown is still logged" {
       "wave 3: log (150 of 200 ms) finished",
     ]
 
-    expect Journal.time_of("log") - began == 450ms
+    expect start_of("log") - began == 450ms
   })
 }
 
 test "an ordinary hook may name a last one as well" {
   shutdown.scope((edit hooks) => {
-    hooks.register("web", ["db", "log"], _ => work("web", 100ms))
+    hooks.register("web", ["db", "log"], budget => work("web", budget, 100ms))
     register_usual(edit hooks, ["db", "log"])
     expect hooks.unknown_dependencies().is_empty()
     expect_log_goes_last(edit hooks)
@@ -132,7 +116,7 @@ test "a last hook by itself is in the first wave" {
 test "a last hook that overruns is abandoned" {
   shutdown.scope((edit hooks) => {
     register_usual(edit hooks, ["db"])
-    hooks.register("log", [], _ => work("log", forever), is_last: true)
+    hooks.register("log", [], budget => work("log", budget, forever), is_last: true)
     expect "{hooks.drain(500ms)}".lines()[1]
       == "wave 2: log (450 of 450 ms) abandoned: it overran its budget"
   })
@@ -166,15 +150,15 @@ test "a last hook drains before an ordinary one that it depends on, whichever is
     register_usual(edit hooks, ["web", "db", "metrics"])
     for name in each(["log", "network"], ["network", "log"]) {
       if name == "log" {
-        hooks.register("log", ["network"], _ => work("log", 10ms), is_last: true)
+        hooks.register("log", ["network"], budget => work("log", budget, 10ms), is_last: true)
       } else {
-        hooks.register("network", [], _ => work("network", 20ms))
+        hooks.register("network", [], budget => work("network", budget, 20ms))
       }
     }
 
     began = Clock.monotonic()
     expect hooks.drain(1s).is_clean()
-    expect ["web", "db", "log", "network", "metrics"].map(name => Journal.time_of(name) - began)
+    expect ["web", "db", "log", "network", "metrics"].map(name => start_of(name) - began)
       == [0ms, 100ms, 150ms, 160ms, 180ms]
   })
 }
@@ -189,7 +173,7 @@ fn register_in_each_order(edit hooks: Sequencer, services: [Service]) {
     hooks.register(
       service.name,
       service.needs,
-      _ => work(service.name, service.time),
+      budget => work(service.name, budget, service.time),
       service.is_last,
     )
   }
@@ -220,7 +204,7 @@ test "a last hook waits for an ordinary one that only another last hook needs" {
       "wave 4: net (5 of 930 ms) finished",
     ]
 
-    expect Journal.time_of("log") - began == 60ms
+    expect start_of("log") - began == 60ms
   })
 }
 
@@ -281,8 +265,8 @@ test "last hooks that can't all go last go by how many ordinary ones they need" 
 test "a last hook with no minimum gets only what the others' minimums leave unused" {
   sim.set_max_delay(0ms)
   shutdown.scope((edit hooks) => {
-    hooks.register_with("web", [], Terms { minimum: 1s }, _ => work("web", 400ms))
-    hooks.register("log", [], _ => work("log", 10ms), is_last: true)
+    hooks.register_with("web", [], Terms { minimum: 1s }, budget => work("web", budget, 400ms))
+    hooks.register("log", [], budget => work("log", budget, 10ms), is_last: true)
     plan = hooks.plan(1s)
     expect "{plan}".lines() == ["wave 1: web (1000 ms)", "wave 2: log (0 ms), no time to start"]
     expect not plan.fits()

@@ -3,6 +3,7 @@
 import shutdown { Plan, Report, Sequencer, Terms }
 import sim
 import tasks
+import /test/support/journal { Events, Journal, note_end, note_exit, note_start }
 import /test/support/sharing_model { Ask }
 
 type Name = a | b | c | d | e | f
@@ -37,38 +38,18 @@ fn Service.terms(self) -> Terms {
   Terms { weight, minimum: 1ms * minimum, cap: cap.map(ms => 1ms * ms) }
 }
 
-// `time_left` is how long the runtime would really have let the hook wait.
-data Start { name: Name, at: MonotonicTime, budget: Duration, time_left: Duration }
-
-// `ends` has when a hook had done all its work, and `exits` when it was gone, in whatever way.
-type Events {
-  starts: List<Start> = [],
-  ends: Map<Name, MonotonicTime> = Map(),
-  exits: Map<Name, MonotonicTime> = Map(),
-}
-
-fn Events.start(edit self, start: Start) { @starts.push(start) }
-fn Events.end(edit self, name: Name, at: MonotonicTime) { @ends[name] = at }
-fn Events.exit(edit self, name: Name, at: MonotonicTime) { @exits[name] = at }
-fn Events.all(self) -> Events { self }
-
-shared port Journal = Events { start, end, exit, all }
-
 with Journal = Events {}
 
 data GaveUp {}
 
 // A cleanup runs even when the simulation kills the hook.
-unique type Presence { name: Name } cleanup note_exit(name)
-
-fn note_exit(name: Name) { Journal.exit(name, Clock.monotonic()) }
+unique type Presence { name: Name } cleanup note_exit(name.name)
 
 fn work_time(service: Service) -> Duration { 100ms * Int(service.tenths) }
 
 fn act(service: Service, budget: Duration) {
   _presence = Presence { name: service.name }
-  time_left = tasks.deadline_left()
-  Journal.start(Start { name: service.name, at: Clock.monotonic(), budget, time_left })
+  note_start(service.name.name, budget)
   time = work_time(service)
   woken = if service.behavior is :ignores_deadline {
     tasks.uncanceled(forever, () => tasks.sleep(time))
@@ -81,7 +62,7 @@ fn act(service: Service, budget: Duration) {
     return
   }
 
-  Journal.end(service.name, Clock.monotonic())
+  note_end(service.name.name)
   if service.behavior is :gives_up { fail GaveUp {} }
   if service.behavior is :panics { panic("a bug in a hook") }
 }
@@ -187,16 +168,19 @@ fn expect_rules(drained: Drain, grace: Duration) {
 
   for service in accepted {
     outcome = report.outcome(service.name.name) else panic("a hook wasn't reported")
-    expect starts.count(start => start.name == service.name) <= 1
-    if outcome is :finished | :failed(_) { expect ends.has(service.name) }
+    expect starts.count(start => start.name == service.name.name) <= 1
+    if outcome is :finished | :failed(_) { expect ends.has(service.name.name) }
     if service.terms().cap is some(cap) { expect budget_of(report, service.name.name) <= cap }
 
     // Its dependencies and the last hooks wait until it has gone, or else for all of its budget.
-    position = starts.find_where(start => start.name == service.name) else continue
+    position = starts.find_where(start => start.name == service.name.name) else continue
     start = starts[position]
-    over = min(exits.get(service.name) else MonotonicTime.distant_future(), start.at + start.budget)
+    over =
+      min(exits.get(service.name.name) else MonotonicTime.distant_future(), start.at + start.budget)
     for later_position, later in starts {
-      if accepted.any(other => other.name == later.name and must_follow(accepted, other, service)) {
+      if accepted.any(
+        other => other.name.name == later.name and must_follow(accepted, other, service)
+      ) {
         expect later_position > position and later.at >= over
       }
     }
@@ -211,8 +195,8 @@ fn expect_rules(drained: Drain, grace: Duration) {
   for wave in report.entries.chunks_by(entry => entry.wave) {
     expect wave.sum(entry => entry.budget.ms()) <= max((began + grace - wave_began).ms(), 0)
     for entry in wave {
-      if entry.outcome is :finished and Name.from_name(entry.name) is some(name) {
-        wave_began = max(wave_began, ends.get(name) else panic("it finished"))
+      if entry.outcome is :finished {
+        wave_began = max(wave_began, ends.get(entry.name) else panic("it finished"))
       }
     }
   }

@@ -4,6 +4,7 @@
 import shutdown { Terms }
 import sim
 import tasks
+import /test/support/journal { Events, Journal, note_exit }
 import /test/support/spend { wait }
 
 // test/imported.sh sets this, for an app that has added the package and doesn't trust it.
@@ -12,14 +13,7 @@ const is_restricted = false
 // What interrupts the hook: something of its own, or the sequencer.
 type Interruption = time_limit | cancel | failed_sibling | race | deadline | canceled_drain
 
-shared port Progress = Work { note, stopped_at }
-
-type Work { stopped_at: MonotonicTime? = none }
-
-fn Work.note(edit self, at: MonotonicTime) { @stopped_at = at }
-fn Work.stopped_at(self) -> MonotonicTime? { @stopped_at }
-
-with Progress = Work {}
+with Journal = Events {}
 
 data Broken {}
 
@@ -27,7 +21,7 @@ fn work(time: Duration, is_rollback: Bool) {
   if is_rollback { wait(forever) }
   tasks.uncanceled(1m, () => {
     wait(time)
-    Progress.note(Clock.monotonic())
+    note_exit("jobs")
   })
 }
 
@@ -81,5 +75,5 @@ test "uncanceled work gets its time, up to Stet's limit, and the scope waits for
     done_after
   }
 
-  expect Progress.stopped_at() == began + stopped_after
+  expect Journal.all().exits.get("jobs") == began + stopped_after
 }
