@@ -1,4 +1,5 @@
 import ./order { declare }
+import /test/support/order_model { Declared, Name, ideal_waves, model_waves }
 
 test "no services make no waves" { expect waves_of(Order.new()).is_empty() }
 
@@ -54,59 +55,6 @@ test "two last services that need different ordinary ones don't wait for each ot
   expect waves == [["web"], ["log", "metrics"], ["disk", "network"]]
 }
 
-// With few names, generated services often depend on each other.
-type Name = a | b | c | d | e | f
-data Declared { name: Name, needs: List<Name>, is_last: Bool } where needs.size <= 3
-
-// Whether a chain of dependencies leads from `from` to `to`. An empty one counts.
-fn leads_to(services: [Declared], from: Declared, to: Declared) -> Bool {
-  var reached: List<Declared> = [from]
-  for _ in services {
-    reached =
-      services.filter(next => next == from or reached.any(each => each.needs.has(next.name)))
-  }
-
-  reached.has(to)
-}
-
-// README.md's rule. A last service goes by how many ordinary ones it needs, most first, and an
-// ordinary one comes just after all the last ones that need it.
-fn model_stage(services: [Declared], service: Declared) -> (Int, Bool) {
-  holders = services.filter(other => other.is_last and leads_to(services, other, service))
-  counts = (if service.is_last { [service].list() } else { holders }).map(last => {
-    services.count(other => not other.is_last and leads_to(services, last, other))
-  })
-
-  (-(counts.min() else services.size + 1), not service.is_last)
-}
-
-// Peels off the services that have nothing left to wait for, and gets stuck at a cycle.
-fn peel(services: [Declared], is_after: fn(Declared, Declared) -> Bool) -> List<List<Text>>? {
-  var left = copy services, waves = List<List<Text>>()
-  while not left.is_empty() {
-    ready = left.filter(service => {
-      not left.any(other => other.needs.has(service.name) or is_after(service, other))
-    })
-
-    if ready.is_empty() { return none }
-    waves.push(ready.map(service => Text(service.name.name)).sorted())
-    left.retain(service => not ready.has(service))
-  }
-
-  waves
-}
-
-fn model_waves(services: [Declared]) -> List<List<Text>>? {
-  peel(services, (service, other) => model_stage(services, other) < model_stage(services, service))
-}
-
-// From rule 10 in NOTES.md, and not from the stages. It's none if there's no such order.
-fn ideal_waves(services: [Declared]) -> List<List<Text>>? {
-  peel(services, (service, other) => {
-    service.is_last and not other.is_last and not leads_to(services, service, other)
-  })
-}
-
 test "each last service follows all that it doesn't need, whenever they all can" (
   needs: [[Name; 2]; 6],
   marks: [Bool; 6],
@@ -114,14 +62,7 @@ test "each last service follows all that it doesn't need, whenever they all can"
   var order = Order.new(), accepted = List<Declared>()
   for at, name in Name.all {
     service = Declared { name, needs: needs[at].filter(need => need != name), is_last: marks[at] }
-    declare(
-      edit order,
-      name.name,
-      service.needs.map(need => Text(need.name)),
-      service.is_last,
-    ) catch _ {
-      continue
-    }
+    declare(edit order, name.name, service.need_names(), service.is_last) catch _ { continue }
 
     accepted.push(service)
     waves = waves_of(order).map(wave => wave.sorted())
@@ -134,7 +75,7 @@ test "refusals and waves agree with a plain model" (attempts: List<Declared>) {
   var order = Order.new(), accepted = List<Declared>()
   for attempt in each(attempts, unmarked) {
     name = attempt.name.name
-    needs = attempt.needs.map(need => Text(need.name))
+    needs = attempt.need_names()
     if accepted.any(service => service.name == attempt.name) {
       expect declare(edit order, name, needs, attempt.is_last) fails :duplicate(_)
     } else if model_waves(accepted + [attempt]) is none {
