@@ -6,15 +6,25 @@ import /test/support/journal { Events, Journal, start_of, work }
 
 with Journal = Events {}
 
-// Registers the usual hook of each name, in that order.
-fn register_usual(edit hooks: Sequencer, names: [Text]) {
+data Service { name: Text, needs: List<Text>, time: Duration = 10ms, is_last: Bool = false }
+
+const web = Service { name: "web", needs: ["db"], time: 100ms }
+const db = Service { name: "db", needs: [], time: 50ms }
+const log = Service { name: "log", needs: [], is_last: true }
+const metrics = Service { name: "metrics", needs: [], is_last: true }
+
+// The test runs once for each order of registration.
+fn register_in_each_order(edit hooks: Sequencer, services: [Service]) {
   sim.set_max_delay(0ms)
-  for name in names {
-    match name {
-      "web" => hooks.register("web", ["db"], budget => work("web", budget, 100ms))
-      "db" => hooks.register("db", [], budget => work("db", budget, 50ms))
-      else => hooks.register(name, [], budget => work(name, budget, 10ms), is_last: true)
-    }
+  var left = copy services
+  while not left.is_empty() {
+    service = left.remove(each(0..left.size))
+    hooks.register(
+      service.name,
+      service.needs,
+      budget => work(service.name, budget, service.time),
+      service.is_last,
+    )
   }
 }
 
@@ -31,19 +41,15 @@ fn expect_log_goes_last(edit hooks: Sequencer) {
 }
 
 test "the log goes last, in each order of registration" {
-  var names: List<Text> = ["web", "db"]
-  if each(false, true) { names.reverse() }
-  names.insert(each(0..3), "log")
   shutdown.scope((edit hooks) => {
-    register_usual(edit hooks, names)
+    register_in_each_order(edit hooks, [web, db, log])
     expect_log_goes_last(edit hooks)
   })
 }
 
 test "without the mark, the log is in the first wave" {
   shutdown.scope((edit hooks) => {
-    register_usual(edit hooks, ["web", "db"])
-    hooks.register("log", [], budget => work("log", budget, 10ms))
+    register_in_each_order(edit hooks, [web, db, Service { ..log, is_last: false }])
     expect "{hooks.drain(900ms)}".lines().sorted() == [
       "wave 1: log (10 of 300 ms) finished",
       "wave 1: web (100 of 300 ms) finished",
@@ -54,7 +60,7 @@ test "without the mark, the log is in the first wave" {
 
 test "two last hooks share a wave, in the plan and in the drain" {
   shutdown.scope((edit hooks) => {
-    register_usual(edit hooks, ["metrics", "web", "db", "log"])
+    register_in_each_order(edit hooks, [metrics, web, db, log])
     plan = hooks.plan(1s)
     expect plan.fits()
       and "{plan}".lines() == [
@@ -98,8 +104,7 @@ test "a bad shutdown is still logged" {
 
 test "an ordinary hook may name a last one as well" {
   shutdown.scope((edit hooks) => {
-    hooks.register("web", ["db", "log"], budget => work("web", budget, 100ms))
-    register_usual(edit hooks, ["db", "log"])
+    register_in_each_order(edit hooks, [Service { ..web, needs: ["db", "log"] }, db, log])
     expect hooks.unknown_dependencies().is_empty()
     expect_log_goes_last(edit hooks)
   })
@@ -107,7 +112,7 @@ test "an ordinary hook may name a last one as well" {
 
 test "a last hook by itself is in the first wave" {
   shutdown.scope((edit hooks) => {
-    register_usual(edit hooks, ["log"])
+    register_in_each_order(edit hooks, [log])
     expect "{hooks.plan(500ms)}" == "wave 1: log (500 ms)"
     expect "{hooks.drain(500ms)}" == "wave 1: log (10 of 500 ms) finished"
   })
@@ -115,8 +120,7 @@ test "a last hook by itself is in the first wave" {
 
 test "a last hook that overruns is abandoned" {
   shutdown.scope((edit hooks) => {
-    register_usual(edit hooks, ["db"])
-    hooks.register("log", [], budget => work("log", budget, forever), is_last: true)
+    register_in_each_order(edit hooks, [db, Service { ..log, time: forever }])
     expect "{hooks.drain(500ms)}".lines()[1]
       == "wave 2: log (450 of 450 ms) abandoned: it overran its budget"
   })
@@ -124,7 +128,7 @@ test "a last hook that overruns is abandoned" {
 
 test "a last hook is refused as any other is, and leaves no mark behind" {
   shutdown.scope((edit hooks) => {
-    register_usual(edit hooks, ["web", "db"])
+    register_in_each_order(edit hooks, [web, db])
     expect hooks.register("web", [], _ => {}, is_last: true) fails Refusal.duplicate("web")
     expect hooks.register_with(
       "log",
@@ -147,36 +151,19 @@ test "a last hook is refused as any other is, and leaves no mark behind" {
 // Rule 1 in NOTES.md outranks the mark, and this is no cycle.
 test "a last hook drains before an ordinary one that it depends on, whichever is registered first" {
   shutdown.scope((edit hooks) => {
-    register_usual(edit hooks, ["web", "db", "metrics"])
-    for name in each(["log", "network"], ["network", "log"]) {
-      if name == "log" {
-        hooks.register("log", ["network"], budget => work("log", budget, 10ms), is_last: true)
-      } else {
-        hooks.register("network", [], budget => work("network", budget, 20ms))
-      }
-    }
-
+    network = Service { name: "network", needs: [], time: 20ms }
+    register_in_each_order(edit hooks, [
+      web,
+      db,
+      metrics,
+      Service { ..log, needs: ["network"] },
+      network,
+    ])
     began = Clock.monotonic()
     expect hooks.drain(1s).is_clean()
     expect ["web", "db", "log", "network", "metrics"].map(name => start_of(name) - began)
       == [0ms, 100ms, 150ms, 160ms, 180ms]
   })
-}
-
-data Service { name: Text, needs: List<Text>, time: Duration = 10ms, is_last: Bool = false }
-
-fn register_in_each_order(edit hooks: Sequencer, services: [Service]) {
-  sim.set_max_delay(0ms)
-  var left = copy services
-  while not left.is_empty() {
-    service = left.remove(each(0..left.size))
-    hooks.register(
-      service.name,
-      service.needs,
-      budget => work(service.name, budget, service.time),
-      service.is_last,
-    )
-  }
 }
 
 const two_last_with_needs: List<Service> = [
