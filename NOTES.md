@@ -7,7 +7,7 @@
    their time are reported. One that's still computing at its deadline is stopped just after it, and
    if the plan fits, takes at most a few milliseconds from the later hooks' minimums. The exceptions
    are a call that blocks, a cleanup that computes without yielding, a panic that ends the process,
-   and a run that the hook starts (README.md, "Things to know").
+   and a run that the hook starts (README.md, "Limits").
 4. A dependency cycle is refused when it's registered, and nothing else is refused as one.
 5. My hook runs at most once.
 6. The report says what happened to every hook, and never calls one that was cut short finished.
