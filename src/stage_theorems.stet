@@ -73,6 +73,7 @@ pub proof fn ideal_order_is_used(services: [Service], ranks: [Int]) {
     if precedes(services, services[i].name, services[j].name) { ranks[i] < ranks[j] }
   }
 
+  // The first claim holds because the stages already put those services in that order.
   prove every i in 0..services.size, j in 0..services.size {
     if outlasts(services, j, i) { stage_of(services, i) < stage_of(services, j) }
   } by {

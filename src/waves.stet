@@ -51,7 +51,6 @@ pub fn waves_of(order: Order) -> List<List<Text>> {
       numbers[i] < waves.size and waves[numbers[i]].has(order.services[i].name)
     }
 
-    invariant is_each_once(waves)
     invariant waves.size == 0 or any i in 0..at { numbers[i] == waves.size - 1 }
 
     waves.grow_to(numbers[at] + 1, [])

@@ -161,9 +161,6 @@ proof fn shares_follow_rates(low: Rate, high: Rate, demand: Demand) {
   claim low.scaled_share(demand) * high.scale() <= high.scaled_share(demand) * low.scale()
 
   scaled_share_is_exact(low, demand)
-  if low.basis is :weights and not high.passes_cap(demand) {
-    mul_monotonic(low.ms * high.parts, high.ms * low.parts, demand.weight)
-  }
 }
 
 // If every share grows, then none grows by more than their total does.

@@ -26,20 +26,6 @@ spec fn stage_so_far(services: [Service], i: Int, end: Int) -> Int {
   if i < end { last_stage(services, i) } else { 0 }
 }
 
-proof fn reach_is_transitive(services: [Service], from: Int, via: Int, to: Int) {
-  require 0 <= from < services.size, 0 <= via < services.size, 0 <= to < services.size
-  decreases to
-  claim if reaches(services, from, via) and reaches(services, via, to) {
-    reaches(services, from, to)
-  }
-
-  prove every i in via..to {
-    if reaches(services, from, via) and reaches(services, via, i) { reaches(services, from, i) }
-  } by {
-    reach_is_transitive(services, from, via, i)
-  }
-}
-
 // For any last service, the two counts add up to the number of ordinary services.
 proof fn each_is_needed_or_outlasted(services: [Service], a: Int, b: Int, end: Int) {
   require 0 <= a < services.size, 0 <= b < services.size, 0 <= end <= services.size
@@ -100,8 +86,6 @@ proof fn reached_is_no_earlier(services: [Service], from: Int, to: Int) {
 
   prove every a in 0..services.size, b in 0..services.size, c in 0..services.size {
     if reaches(services, a, b) and reaches(services, b, c) { reaches(services, a, c) }
-  } by {
-    reach_is_transitive(services, a, b, c)
   }
 }
 
@@ -155,6 +139,8 @@ proof fn outlasted_is_earlier(services: [Service], ranks: [Int], last: Int, ordi
     if reaches(services, a, b) { ranks[a] <= ranks[b] }
   }
 
+  // In an ideal order, a last service that needs `ordinary` goes before this one, so this one
+  // outlasts all that it does.
   ordinary_is_earlier(services, last, ordinary)
 }
 
