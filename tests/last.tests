@@ -2,7 +2,7 @@
 
 import shutdown { AlreadyDrained, BadTerm, Refusal, Sequencer, Terms }
 import sim
-import /test/support/journal { Events, Journal, start_of, work }
+import /test/support/journal { Events, Journal, start_after, work }
 
 with Journal = Events {}
 
@@ -37,7 +37,7 @@ fn expect_log_goes_last(edit hooks: Sequencer) {
     "wave 3: log (10 of 750 ms) finished",
   ]
 
-  expect drained.is_clean() and start_of("log") - began == 150ms
+  expect drained.is_clean() and start_after(began, "log") == 150ms
 }
 
 test "the log goes last, in each order of registration" {
@@ -73,7 +73,7 @@ test "two last hooks share a wave, in the plan and in the drain" {
     began = Clock.monotonic()
     expect "{hooks.drain(1s)}".lines()[2..].sorted()
       == ["wave 3: log (10 of 425 ms) finished", "wave 3: metrics (10 of 425 ms) finished"]
-    for name in ["log", "metrics"] { expect start_of(name) - began == 150ms }
+    for name in ["log", "metrics"] { expect start_after(began, name) == 150ms }
     expect hooks.plan(1s) == plan
   })
 }
@@ -98,7 +98,7 @@ test "a bad shutdown is still logged" {
       "wave 3: log (150 of 200 ms) finished",
     ]
 
-    expect start_of("log") - began == 450ms
+    expect start_after(began, "log") == 450ms
   })
 }
 
@@ -161,7 +161,7 @@ test "a last hook drains before an ordinary one that it depends on, whichever is
     ])
     began = Clock.monotonic()
     expect hooks.drain(1s).is_clean()
-    expect ["web", "db", "log", "network", "metrics"].map(name => start_of(name) - began)
+    expect ["web", "db", "log", "network", "metrics"].filter_map(name => start_after(began, name))
       == [0ms, 100ms, 150ms, 160ms, 180ms]
   })
 }
@@ -191,7 +191,7 @@ test "a last hook waits for an ordinary one that only another last hook needs" {
       "wave 4: net (5 of 930 ms) finished",
     ]
 
-    expect start_of("log") - began == 60ms
+    expect start_after(began, "log") == 60ms
   })
 }
 

@@ -39,6 +39,7 @@ pub fn starts_after(since: MonotonicTime) -> List<(Text, Duration, Duration)> {
   Journal.all().starts.map(start => (start.name, start.at - since, start.budget))
 }
 
-pub fn start_of(name: Str) -> MonotonicTime {
-  Journal.all().starts.first_where(start => start.name == name)?.at else panic("it didn't start")
+// How long after `since` a hook started, if it did.
+pub fn start_after(since: MonotonicTime, name: Str) -> Duration? {
+  Journal.all().starts.first_where(start => start.name == name).map(start => start.at - since)
 }
