@@ -32,12 +32,14 @@ These are the ones that neither SPEC.md nor README.md gives.
 - The grace is counted from the call of `drain`. A negative grace counts as none, and a long one is
   shared out in full.
 - A hook's budget is timed from its own start. One that ends at or after its deadline has overrun,
-  even if it did all its work, and so has one that returns or fails because the deadline cut it short.
+  even if it did all its work, and so has one that returns or fails because the deadline cut it
+  short.
 - A hook that panics or aborts itself is abandoned as `:crashed`. It's `:canceled` if it's cut short
   from outside before its own deadline, and `:preempted` if the runtime stops it after SIGTERM, or
   stops the package's code around it.
 - The next wave starts as soon as every hook of this one has finished, failed or been abandoned. But
-  it waits for an abandoned hook that's computing in long batches, until that one is due to be stopped.
+  it waits for an abandoned hook that's computing in long batches, until that one is due to be
+  stopped.
 - The time that's spare for a hook to reach its cleanup leaves out the budgets of those in its wave
   that haven't started yet, since it may keep them from starting.
 - If the drain is canceled, the running hooks are abandoned, and no others start. If the scope is

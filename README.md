@@ -7,8 +7,8 @@ abandoned and reported, and the rest still drain.
 
 ## Getting started
 In your project, run `stet add DIR acme/shutdown`, where DIR is this folder and `acme` is any scope
-that you like. Write `may use Clock, tasks`, indented, below the new entry in package.stet. Then save
-this as src/main.stet.
+that you like. Write `may use Clock, tasks`, indented, below the new entry in package.stet. Then
+save this as src/main.stet.
 
 ```stet
 import acme/shutdown { Terms }
@@ -77,12 +77,12 @@ As you write your own hooks, keep to these. "Limits" says what can still go wron
 | `report.is_clean()` | It says whether every hook finished, and `report.unknown_dependencies` is empty. |
 
 A refused registration changes nothing. It fails with the first of these that applies:
-`AlreadyDrained`, `Refusal.duplicate(name)`, `BadTerm { name, term }` and `Refusal.cycle(path)`. Only
-`register_with` can fail with `BadTerm`.
+`AlreadyDrained`, `Refusal.duplicate(name)`, `BadTerm { name, term }` and `Refusal.cycle(path)`.
+Only `register_with` can fail with `BadTerm`.
 
 ## How the grace is shared
-`Terms` may give a `weight` from 1 (the default) to 1,000, a `minimum` from zero (the default) to one
-day, and a `cap` of at least 1 ms and at least the minimum. Times are first rounded down to a
+`Terms` may give a `weight` from 1 (the default) to 1,000, a `minimum` from zero (the default) to
+one day, and a `cap` of at least 1 ms and at least the minimum. Times are first rounded down to a
 millisecond. As each wave starts, the whole milliseconds that remain are shared among its hooks and
 those of the later waves.
 1. If their minimums add up to more than remains, it's shared in proportion to the minimums alone.

@@ -24,4 +24,5 @@ wave 3: database finished
 wave 4: log finished
 END
 
-sed -E 's/ \([0-9]+ of [0-9]+ ms\)//; s/have [0-9.]+s/have TIME/' "$work/out" | diff "$work/expected" -
+sed -E 's/ \([0-9]+ of [0-9]+ ms\)//; s/have [0-9.]+s/have TIME/' "$work/out" |
+  diff "$work/expected" -
